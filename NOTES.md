@@ -1,0 +1,15 @@
+# Notes
+
+## Open questions about the spec
+- **Should pages merge when one stage's permissions differ, but their intersection doesn't?** Take a page that is `rw-` in the guest and one that is `r--`, both `r--` on the host. They merge here, since the spec's first sentence merges where "intersected permissions agree". Its later "differ in … permissions at one stage" still holds of any two neighboring runs, but could be read as asking for a split.
+- **How much of a page table does a snapshot hold?** Here it holds each stage's leaf entries, for 4 KiB pages and one guest address space. Whatever writes the snapshot has to fold the upper levels' permissions into the leaves.
+- **What does "filter by permission" filter?** Here it's the runs of the open region, and not the list of regions.
+
+## Rules that must always hold
+1. Every page of the region that I open is in exactly one run or hole, and no other page is.
+2. The addresses that I see for a page are the ones that the guest's table and then the host's table give.
+3. The permissions that I see for a page are those that both stages allow, no more and no fewer.
+4. A page that either stage leaves unmapped is listed as a hole, and never joins a run.
+5. No two neighboring runs could be merged.
+6. A filter only hides rows. It never changes one, or hides a run that I asked for.
+7. A snapshot that's cut short, malformed or maps a page twice is refused, so I never see a guess.
