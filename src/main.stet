@@ -1,0 +1,59 @@
+// regionpick SNAPSHOT
+//
+// Loads a snapshot, and shows the picker until the user quits.
+import cli
+import io
+import screen_io { ScreenIo }
+import snapshot { Parser, Snapshot }
+import terminal
+import extra/term_ui as ui
+import screen/view
+import snapshot/problem { Invalid }
+
+// Finds a guest's memory regions by name, and shows where they live on the host.
+data Options { file: cli.File }
+
+Options is cli.Cli { file as "SNAPSHOT" }
+
+// How long the program has to finish after a signal such as SIGTERM.
+const time_to_stop = 5s
+
+fn load(path: Path) -> Snapshot {
+  var parser = Parser.new()
+  io.reader(path).each_line(line => parser.add_line(line))
+  parser.finish()
+}
+
+// The picker has no work to lose, so it doesn't pay for a copy of its state at each key.
+fn run_on_screen(loaded: Snapshot) -> ui.Ending {
+  var selected: Size = 0
+  (ending, received) = terminal.full_screen(time_to_stop, screen => with ScreenIo = screen.io() {
+    ui.run_without_undo((edit provider) => with ui.View = edit provider {
+      view.show(loaded, edit selected)
+    })
+  })
+
+  // If a signal stopped the program, it exits by that signal once main has returned.
+  if received is some(signal) { Signals.exit_with_signal(signal) }
+  ending
+}
+
+fn main() -> u8 {
+  options = cli.read<Options>("regionpick") catch e { return cli.report(e) }
+  path = options.file.path()
+  loaded = load(path) catch e {
+    return match e {
+      io.Error(reason) => io.report(1, "regionpick: {reason}")
+      Invalid(invalid) => io.report(1, "regionpick: {path.display()}: {invalid}")
+    }
+  }
+
+  ending = run_on_screen(loaded) catch e {
+    return io.report(1, "regionpick: can't use the terminal: {e}")
+  }
+
+  match ending {
+    :quit => 0
+    :interrupted => 130  // as a shell reports Ctrl-C
+  }
+}

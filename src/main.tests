@@ -1,0 +1,60 @@
+// These tests run the real main on a fake terminal. Time is simulated, so waiting takes no time.
+import sockets { FakeSignals }
+import system { FakeDisk, FakeEnv, FakeLog, FakeStdin, FakeStdout }
+import unix { FakeTerminal }
+
+const sample = """
+  guest-snapshot 1
+  region 0x1000 8K heap
+  end
+  """
+
+fn disk_with_sample() -> FakeDisk {
+  var disk = FakeDisk.new()
+  disk.files["vm.snap"] = copy sample.bytes
+  disk
+}
+
+with Env = FakeEnv { arguments: ["vm.snap"] },
+  Fs, Disk, FileInfo, FileControl = disk_with_sample(),
+  Log = FakeLog.new(),
+  Signals = FakeSignals.new(),
+  Stdin = FakeStdin { input: [], stays_open: true },
+  Stdout, Console = FakeStdout.new(),
+  Terminal = FakeTerminal.new()
+
+test "it lists the regions, Esc quits, and the terminal is put back" {
+  run_as_written()  // If the key were lost, the program would rightly keep running.
+  Stdin.after(1s, "\x1b")
+  expect main() == 0 and Terminal.mode is :normal
+  expect Stdout.out.contains("heap")
+}
+
+test "Ctrl-C isn't a success" {
+  run_as_written()
+  Stdin.after(1s, "\x03")
+  expect main() == 130
+}
+
+test "the terminal is put back after SIGTERM" {
+  run_as_written()  // If the signal were lost, the program would rightly keep running.
+  Signals.after(1s, :term)
+  _ = main()
+  expect Terminal.mode is :normal and Signals.exit_signal == :term
+}
+
+test "it says so if there's no terminal" {
+  Terminal.attached = false
+  expect main() == 1 and Log.lines.any(line => line.contains("can't use the terminal"))
+}
+
+test "it says so if the file is missing" {
+  Fs.files.clear()
+  expect main() == 1 and Log.lines == [`regionpick: "vm.snap": no such file or folder`]
+}
+
+test "it says which line of a snapshot is wrong, and draws nothing" {
+  Fs.files["vm.snap"] = copy "guest-snapshot 1\nregion 0x0 4K\nend".bytes
+  expect main() == 1 and Stdout.out.is_empty()
+  expect Log.lines == ["regionpick: vm.snap: line 2: expected `region ADDRESS SIZE NAME`"]
+}
