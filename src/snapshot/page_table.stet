@@ -1,0 +1,59 @@
+// One stage of address translation. The guest's table and the host's have the same shape.
+pub module
+
+import ./permissions { Permissions }
+
+pub const page_bytes = 4096
+
+// How many pages a 64-bit address space has.
+pub const page_count = 1 << 52
+
+// A page's number, which is its address divided by `page_bytes`, or the end of a range of pages.
+pub type Page = Int where 0 <= it <= page_count
+
+// Maps the pages `first..end` to consecutive frames, starting at `frame`.
+pub data Entry { first: Page, end: Page, frame: Page, permissions: Permissions }
+  where first < end and frame + (end - first) <= page_count
+
+pub type PageTable { pub readonly entries: List<Entry> }
+  // The entries are in order, and no page is mapped twice.
+  claim every later in 0..@entries.size {
+    every earlier in 0..later { @entries[earlier].end <= @entries[later].first }
+  }
+
+pub data Overlap { page: Page }
+
+// What a table says about a page, and how far the same answer goes.
+pub type Lookup = mapped(Entry) | unmapped_until(Page)
+
+pub spec fn covers(entry: Entry, page: Int) -> Bool { entry.first <= page < entry.end }
+
+// This is what a table means. `look_up` is proved against it.
+pub spec fn entry_for(table: PageTable, page: Int) -> Entry? {
+  table.entries.first_where(entry => covers(entry, page))
+}
+
+pub fn PageTable.new(take entries: List<Entry>) -> PageTable fails Overlap {
+  claim if succeeds { is_permutation(result.entries, old entries) }
+
+  entries.sort_by_int(entry => entry.first)
+  for at in 1..entries.size {
+    if entries[at].first < entries[at - 1].end { fail Overlap { page: entries[at].first } }
+  }
+
+  PageTable { entries }
+}
+
+pub fn PageTable.look_up(self, page: Page) -> Lookup {
+  require page < page_count
+  claim match result {
+    :mapped(entry) => covers(entry, page)
+      and every other in page..entry.end { entry_for(self, other) == entry }
+    :unmapped_until(end) => page < end
+      and every other in page..end { entry_for(self, other) is none }
+  }
+
+  at = @entries.partition_point(entry => entry.end <= page)
+  entry = @entries.get(at) else return :unmapped_until(page_count)
+  if entry.first <= page { :mapped(entry) } else { :unmapped_until(entry.first) }
+}
