@@ -6,6 +6,8 @@ import unix { FakeTerminal }
 const sample = """
   guest-snapshot 1
   region 0x1000 8K heap
+  guest 0x1000 0x5000 8K rw-
+  host 0x0 0x40000000 2M r-x
   end
   """
 

@@ -1,4 +1,5 @@
 // Reads the fields of a snapshot's line.
+import ./page_table { Page, page_bytes }
 import ./problem { Problem }
 
 const blanks = ascii_set(" \t")
@@ -36,6 +37,13 @@ internal fn byte_range(address_word: Str, size_word: Str) -> (u64, u64) {
   if bytes <= 0 { fail Problem.bad_size }
   last = u64.of(first + bytes - 1) else fail Problem.past_the_top
   (first, last)
+}
+
+// Returns the first of a range's pages, and the page after its last.
+internal fn page_range(address_word: Str, size_word: Str) -> (Page, Page) {
+  (first, last) = byte_range(address_word, size_word)
+  if first % page_bytes != 0 or last % page_bytes != page_bytes - 1 { fail Problem.unaligned }
+  (page_table.page_of(first), page_table.page_of(last) + 1)
 }
 
 test "a size is decimal, hexadecimal or has a unit" {

@@ -2,18 +2,31 @@
 pub module
 
 import ./fields
+import ./page_table { Entry, PageTable }
+import ./permissions
 import ./problem { Invalid, Problem }
 import ./region { Region }
 
 const header = "guest-snapshot 1"
 
-// The regions are in order of address, and one that encloses another comes before it.
-pub data Snapshot { regions: List<Region> }
+pub data Snapshot {
+  regions: List<Region>,  // in order of address, with one that encloses another before it
+  guest: PageTable,       // from guest-virtual pages to guest-physical ones
+  host: PageTable,        // from guest-physical pages to host-physical ones
+}
+
+type EntryLine { line_number: Int, entry: Entry }
 
 type Section = header | records | ended
 
 // Takes a line at a time, so that a large file is never in memory as text.
-pub type Parser { section: Section = :header, line_number: Int = 0, regions: List<Region> = [] }
+pub type Parser {
+  section: Section = :header,
+  line_number: Int = 0,
+  regions: List<Region> = [],
+  guest: List<EntryLine> = [],
+  host: List<EntryLine> = [],
+}
 
 pub fn Parser.new() -> Parser { Parser {} }
 
@@ -31,7 +44,7 @@ pub fn Parser.finish(take self) -> Snapshot fails Invalid {
 
   var regions = take @regions
   regions.sort_by(region => (region.first, ~region.last))
-  Snapshot { regions }
+  Snapshot { regions, guest: build_table(@guest), host: build_table(@host) }
 }
 
 pub fn parse(text: Str) -> Snapshot fails Invalid {
@@ -52,6 +65,9 @@ fn Parser.read_line(edit self, line: [u8]) {
 
   match fields.split_word(line.utf8() else fail Problem.not_utf8) {
     ("region", rest) => @regions.push(parse_region(rest))
+    ("guest", rest) =>
+      @guest.push(EntryLine { line_number: @line_number, entry: parse_entry(rest) })
+    ("host", rest) => @host.push(EntryLine { line_number: @line_number, entry: parse_entry(rest) })
     ("end", "") => @section = :ended
     else => fail Problem.unknown_record
   }
@@ -63,4 +79,20 @@ fn parse_region(text: Str) -> Region {
   if name.is_empty() { fail Problem.bad_region }
   (first, last) = fields.byte_range(address, size)
   Region { name, first, last }
+}
+
+fn parse_entry(text: Str) -> Entry {
+  [address, target, size, letters] = text.words().list() else fail Problem.bad_entry
+  (first, end) = fields.page_range(address, size)
+  (frame, _) = fields.page_range(target, size)
+  allowed = permissions.parse(letters) else fail Problem.bad_permissions
+  Entry { first, end, frame, permissions: allowed }
+}
+
+fn build_table(lines: [EntryLine]) -> PageTable {
+  PageTable(lines.map(line => line.entry)) catch overlap {
+    culprit = lines.last_where(line => line.entry.first <= overlap.page < line.entry.end)
+      else panic("a page that's mapped twice has an entry")
+    fail Invalid { line_number: culprit.line_number, problem: :mapped_twice }
+  }
 }
