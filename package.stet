@@ -2,6 +2,7 @@ stet 55 sha384:26ddffcae810c9e652173bd82c143449b901fbec22662ef3d37be99e9c436ea6b
 
 // The layers. Each one imports only those above it, and only the screen reaches the outside.
 folder src/snapshot restricted
+folder src/translation restricted
 folder src/screen trusted
 
 // All that this program may access. If its code needs more, stet check says what to add.

@@ -1,0 +1,142 @@
+import snapshot/page_table { page_count }
+import snapshot/permissions
+import ./span { Backing }
+
+// Translates the region that's given as "ADDRESS SIZE".
+fn translate(range: Str, entries: [Str]) -> List<Span> {
+  parsed = snapshot.parse("guest-snapshot 1\nregion {range} test\n{entries.join("\n")}\nend")
+  spans_of(parsed, parsed.regions[0])
+}
+
+fn run(first: Page, end: Page, guest_frame: Page, host_frame: Page, letters: Str) -> Span {
+  allowed = permissions.parse(letters) else panic("the test's permissions are valid")
+  Span { first, end, backing: :run(guest_frame, host_frame, allowed) }
+}
+
+fn hole(first: Page, end: Page, backing: Backing) -> Span { Span { first, end, backing } }
+
+const two_guest_pages: [Str] = ["guest 0x0 0x5000 4K rw-", "guest 0x1000 0x6000 4K rw-"]
+
+test "pages merge across both stages' entries" {
+  host = ["host 0x5000 0x9000 4K rwx", "host 0x6000 0xa000 4K rwx"]
+  expect translate("0x0 8K", two_guest_pages + host) == [run(0, 2, 5, 9, "rw-")]
+}
+
+test "a jump in host frames splits a run" {
+  host = ["host 0x5000 0x9000 4K rwx", "host 0x6000 0x8000 4K rwx"]
+  expect translate("0x0 8K", two_guest_pages + host)
+    == [run(0, 1, 5, 9, "rw-"), run(1, 2, 6, 8, "rw-")]
+}
+
+test "a jump in guest frames splits a run, even if the host frames are consecutive" {
+  guest = ["guest 0x0 0x5000 4K rw-", "guest 0x1000 0x7000 4K rw-"]
+  host = ["host 0x5000 0x9000 4K rwx", "host 0x7000 0xa000 4K rwx"]
+  expect translate("0x0 8K", guest[..] + host) == [run(0, 1, 5, 9, "rw-"), run(1, 2, 7, 10, "rw-")]
+}
+
+test "one stage's permissions split a run only if they change the intersection" {
+  host = "host 0x5000 0x9000 4K rwx"
+  expect translate("0x0 8K", two_guest_pages + [host, "host 0x6000 0xa000 4K rw-"])
+    == [run(0, 2, 5, 9, "rw-")]
+  expect translate("0x0 8K", two_guest_pages + [host, "host 0x6000 0xa000 4K r-x"])
+    == [run(0, 1, 5, 9, "rw-"), run(1, 2, 6, 10, "r--")]
+}
+
+test "a mapped page that allows nothing is a run, and not a hole" {
+  expect translate("0x0 8K", two_guest_pages + ["host 0x0 0x0 2M --x"]) == [run(0, 2, 5, 5, "---")]
+}
+
+test "a hole keeps runs apart, and says which stage lacks the page" {
+  entries = [
+    "guest 0x1000 0x5000 12K rwx",
+    "host 0x5000 0x9000 4K rwx",
+    "host 0x7000 0xa000 8K rwx",
+  ]
+  expect translate("0x0 24K", entries) == [
+    hole(0, 1, :guest_hole),
+    run(1, 2, 5, 9, "rwx"),
+    hole(2, 3, :host_hole(6)),
+    run(3, 4, 7, 10, "rwx"),
+    hole(4, 6, :guest_hole),
+  ]
+}
+
+test "a region has every page that it touches, and no more of a huge page" {
+  entries = ["guest 0x0 0x200000 2M rwx", "host 0x0 0x40000000 1G rwx"]
+  expect translate("0x1fff 2", entries) == [run(1, 3, 0x201, 0x40201, "rwx")]
+  expect translate("0x1000 4K", entries) == [run(1, 2, 0x201, 0x40201, "rwx")]
+}
+
+test "a region can be the whole address space" {
+  top = page_count - 1
+  entries = ["guest 0xfffffffffffff000 0x0 4K rwx", "host 0x0 0xfffffffffffff000 4K rwx"]
+  expect translate("0x0 16777216T", entries)
+    == [hole(0, top, :guest_hole), run(top, page_count, 0, top, "rwx")]
+}
+
+// Stages of eight pages, in which a page often goes on from the one before it.
+type Slot = unmapped | next | next_with(Letters) | jump(Frame, Letters)
+type Frame = Int where 0 <= it < 8
+type Letters = rwx | rw | rx
+data ModelPage { frame: Int, letters: Text }
+
+table spelled(letters: Letters) -> Str {
+  :rwx => "rwx"
+  :rw  => "rw-"
+  :rx  => "r-x"
+}
+
+// Returns what each page maps to, and writes the entries that say so. A `:next` lengthens an entry.
+fn model_stage(stage: Str, slots: [Slot], edit lines: List<Text>) -> List<ModelPage?> {
+  var pages = List<ModelPage?>(), current = ModelPage { frame: -1, letters: "rwx" }
+  for page, slot in slots {
+    current = match slot {
+      :unmapped | :next => ModelPage { ..current, frame: current.frame + 1 }
+      :next_with(letters) => ModelPage { frame: current.frame + 1, letters: spelled(letters) }
+      :jump(frame, letters) => ModelPage { frame, letters: spelled(letters) }
+    }
+
+    pages.push(if slot is :unmapped { none } else { current })
+    is_in_earlier_entry = slot is :next and page > 0 and slots[page - 1] is not :unmapped
+    if slot is :unmapped or is_in_earlier_entry { continue }
+    later = slots[page + 1..]
+    count = 1 + (later.find_where(other => other is not :next) else later.size)
+    lines.push("{stage} 0x{page}000 0x{current.frame.hex(1)}000 {count * 4}K {current.letters}")
+  }
+
+  pages
+}
+
+test "it agrees with a walk of one page at a time" (
+  guest_slots: [Slot; 8],
+  host_slots: [Slot; 8],
+  first: Frame,
+) {
+  var lines = List<Text>()
+  guest = model_stage("guest", guest_slots, edit lines)
+  host = model_stage("host", host_slots, edit lines)
+
+  // Pages belong together when they're the same distance from their frames, and allow the same.
+  var model = List<Span>(), previous_key = ""
+  for page in first..8 {
+    var single = hole(page, page + 1, :guest_hole), key = "unmapped"
+    if guest[page] is some(inner) {
+      single = hole(page, page + 1, :host_hole(inner.frame))
+      key = "{inner.frame - page}"
+      if inner.frame < 8 and host[inner.frame] is some(outer) {
+        var letters = ""
+        for letter in inner.letters.chars {
+          letters.push_char(if outer.letters.contains("{letter}") { letter } else { '-' })
+        }
+
+        single = run(page, page + 1, inner.frame, outer.frame, letters)
+        key.add(" {outer.frame - page} {letters}")
+      }
+    }
+
+    if key == previous_key { model[model.size - 1].end += 1 } else { model.push(single) }
+    previous_key = key
+  }
+
+  expect translate("0x{first}000 {(8 - first) * 4}K", lines.map(line => line[..])) == model
+}
