@@ -4,14 +4,55 @@ pub module
 import snapshot { Snapshot }
 import snapshot/page_table { Page, page_of }
 import snapshot/region { Region }
+import ./rules { could_merge, describes, includes, touches }
 import ./span { Span }
 
 // Returns the runs and holes of every page that the region touches, in order. The time goes by the
 // entries that it passes, and not by its pages, so a region can be as large as the address space.
 pub fn spans_of(snapshot: Snapshot, region: Region) -> List<Span> {
+  // Each of the region's pages is in exactly one span, and no other page is in any.
+  claim every page: Int {
+    result.count(span => includes(span, page)) == if touches(region, page) { 1 } else { 0 }
+  }
+
+  // Frames, permissions and holes are what the tables say, for every page.
+  claim every span in result {
+    every page in span.first..span.end { describes(span, snapshot, page) }
+  }
+
+  // Each span begins where the one before it ends, and couldn't be merged with it.
+  claim every at in 1..result.size {
+    result[at].first == result[at - 1].end and not could_merge(snapshot, result[at].first)
+  }
+
+  claim never panics
+  claim terminates
+
   end = page_of(region.last) + 1
   var spans = List<Span>(), page = page_of(region.first)
   while page < end {
+    invariant page_of(region.first) <= page <= end
+    invariant if spans.last() is some(last) {
+      last.end == page
+    } else {
+      page == page_of(region.first)
+    }
+
+    invariant every other: Int {
+      spans.count(span => includes(span, other))
+        == if page_of(region.first) <= other < page { 1 } else { 0 }
+    }
+
+    invariant every span in spans {
+      every other in span.first..span.end { describes(span, snapshot, other) }
+    }
+
+    invariant every at in 1..spans.size {
+      spans[at].first == spans[at - 1].end and not could_merge(snapshot, spans[at].first)
+    }
+
+    decreases end - page
+
     piece = piece_at(snapshot, page, end)
     if edit spans.last() is some(previous) and previous.is_continued_by(piece.backing) {
       previous.end = piece.end
@@ -28,6 +69,8 @@ pub fn spans_of(snapshot: Snapshot, region: Region) -> List<Span> {
 // Returns the pages from `first` until `limit`, or until either stage reaches another entry or gap.
 fn piece_at(snapshot: Snapshot, first: Page, limit: Page) -> Span {
   require first < limit
+  claim result.first == first and result.end <= limit
+  claim every page in first..result.end { describes(result, snapshot, page) }
 
   guest = match snapshot.guest.look_up(first) {
     :mapped(entry) => entry

@@ -1,0 +1,61 @@
+// What the runs and holes have to say, a page at a time. Only claims use this, and it calls none of
+// the code that it judges.
+pub module
+
+import snapshot { Snapshot }
+import snapshot/page_table { PageTable, entry_for }
+import snapshot/permissions { Access }
+import snapshot/region { Region }
+import ./span { Span }
+
+pub spec fn touches(region: Region, page: Int) -> Bool {
+  page * 4096 <= region.last and region.first < (page + 1) * 4096
+}
+
+pub spec fn includes(span: Span, page: Int) -> Bool { span.first <= page < span.end }
+
+pub spec fn frame_for(table: PageTable, page: Int) -> Int? {
+  entry = try entry_for(table, page)
+  entry.frame + (page - entry.first)
+}
+
+pub spec fn host_frame_for(snapshot: Snapshot, page: Int) -> Int? {
+  frame_for(snapshot.host, try frame_for(snapshot.guest, page))
+}
+
+pub spec fn grants(table: PageTable, page: Int, access: Access) -> Bool {
+  entry_for(table, page) is some(entry) and entry.permissions.allows(access)
+}
+
+pub spec fn both_grant(snapshot: Snapshot, page: Int, access: Access) -> Bool {
+  grants(snapshot.guest, page, access)
+    and frame_for(snapshot.guest, page) is some(frame)
+    and grants(snapshot.host, frame, access)
+}
+
+// The span says of this page just what the two tables do.
+pub spec fn describes(span: Span, snapshot: Snapshot, page: Int) -> Bool {
+  offset = page - span.first
+  match span.backing {
+    :run(guest_frame, host_frame, allowed) => frame_for(snapshot.guest, page)
+        == guest_frame + offset
+      and host_frame_for(snapshot, page) == host_frame + offset
+      and every access: Access { allowed.allows(access) == both_grant(snapshot, page, access) }
+    :host_hole(guest_frame) => frame_for(snapshot.guest, page) == guest_frame + offset
+      and host_frame_for(snapshot, page) is none
+    :guest_hole => frame_for(snapshot.guest, page) is none
+  }
+}
+
+pub spec fn is_next(before: Int?, after: Int?) -> Bool {
+  if before is some(frame) { after == frame + 1 } else { after is none }
+}
+
+// This page and the one before it could be in one run or hole.
+pub spec fn could_merge(snapshot: Snapshot, page: Int) -> Bool {
+  is_next(frame_for(snapshot.guest, page - 1), frame_for(snapshot.guest, page))
+    and is_next(host_frame_for(snapshot, page - 1), host_frame_for(snapshot, page))
+    and every access: Access {
+      both_grant(snapshot, page - 1, access) == both_grant(snapshot, page, access)
+    }
+}
