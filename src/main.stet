@@ -7,7 +7,7 @@ import screen_io { ScreenIo }
 import snapshot { Parser, Snapshot }
 import terminal
 import extra/term_ui as ui
-import screen/view
+import screen/picker { Picker }
 import snapshot/problem { Invalid }
 
 // Finds a guest's memory regions by name, and shows where they live on the host.
@@ -25,12 +25,9 @@ fn load(path: Path) -> Snapshot {
 }
 
 // The picker has no work to lose, so it doesn't pay for a copy of its state at each key.
-fn run_on_screen(loaded: Snapshot) -> ui.Ending {
-  var selected: Size = 0
+fn run_on_screen(edit picker: Picker) -> ui.Ending {
   (ending, received) = terminal.full_screen(time_to_stop, screen => with ScreenIo = screen.io() {
-    ui.run_without_undo((edit provider) => with ui.View = edit provider {
-      view.show(loaded, edit selected)
-    })
+    ui.run_without_undo((edit provider) => with ui.View = edit provider { picker.show() })
   })
 
   // If a signal stopped the program, it exits by that signal once main has returned.
@@ -48,7 +45,8 @@ fn main() -> u8 {
     }
   }
 
-  ending = run_on_screen(loaded) catch e {
+  var picker = Picker(loaded)
+  ending = run_on_screen(edit picker) catch e {
     return io.report(1, "regionpick: can't use the terminal: {e}")
   }
 

@@ -1,0 +1,78 @@
+// The first screen: a query, and the regions that match it.
+import extra/fuzzy
+import extra/term_ui as ui
+import extra/tui { Style, StyledRange }
+import snapshot/region { Region }
+import ./finder { Finder }
+import ./notation
+
+const matched_style = Style { color: :yellow, bold: true }
+
+const columns = [
+  ui.TableColumn { title: "Region" },
+  ui.TableColumn { title: "Guest virtual", width: :fixed(16) },
+  ui.TableColumn { title: "Size", width: :fit, align: :right },
+]
+
+internal fn show(regions: [Region], edit finder: Finder) {
+  ui.panel("Find a region", height: :fill, () => {
+    query_line(regions, edit finder)
+    ui.separator()
+    if regions.is_empty() {
+      ui.text("This snapshot has no regions.")
+    } else if finder.matches.is_empty() {
+      ui.text("No region's name matches.")
+    } else {
+      match_list(regions, edit finder)
+    }
+  })
+
+  if finder.query.is_empty() {
+    if ui.is_pressed(:escape, help: "quit") { ui.quit() }
+  } else if ui.is_pressed(:escape, help: "clear") {
+    finder.search("")
+  }
+
+  ui.key_help()
+}
+
+fn query_line(regions: [Region], edit finder: Finder) {
+  ui.row(gap: 1, () => {
+    ui.label(">", style: ui.theme().focus)
+    var query = copy finder.query
+    _ = ui.text_input("query", edit query, placeholder: "part of a name")
+    finder.search(query)
+    ui.label("{finder.matches.size}/{regions.size}", style: ui.theme().muted)
+  })
+}
+
+fn match_list(regions: [Region], edit finder: Finder) {
+  query = fuzzy.query(finder.query)
+  count = finder.matches.size
+  finder.selected = ui.table_list(
+    "matches",
+    columns,
+    count,
+    finder.selected,
+    takes_focus: false,
+    (row, column) => {
+      region = regions[finder.matches[row]]
+      match column {
+        0 => ui.styled_text(highlighted(region.name, query), wraps: false)
+        1 => ui.label(region.first.hex(16))
+        else => ui.label(notation.region_size(region), align: :right)
+      }
+    },
+  )
+}
+
+fn highlighted(name: Str, query: fuzzy.Query) -> List<tui.Run> {
+  ranges = query.match_offsets(name)
+    .map(at => StyledRange { start: at, end: at + 1, style: matched_style })
+  tui.styled_runs(name, ranges)
+}
+
+test "the letters that matched stand out" {
+  runs = highlighted("café heap", fuzzy.query("fe he"))
+  expect runs.filter(run => run.style == matched_style).map(run => run.text) == ["fé", "he"]
+}

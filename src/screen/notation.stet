@@ -1,0 +1,25 @@
+// How addresses and sizes are written.
+import snapshot/region { Region }
+
+// Uses the largest unit that divides the size, so that it's never rounded.
+internal fn size_text(bytes: i128) -> Text {
+  var amount = bytes, unit = 'B'
+  for larger in "KMGT".chars {
+    if amount == 0 or amount % 1024 != 0 { break }
+    (amount, unit) = (amount / 1024, larger)
+  }
+
+  "{amount}{unit}"
+}
+
+internal fn region_size(region: Region) -> Text { size_text(i128(region.last) - region.first + 1) }
+
+test size_text {
+  0                       => "0B"
+  4097                    => "4097B"
+  4096                    => "4K"
+  0x20_0000               => "2M"
+  0x20_1000               => "2052K"
+  0x4000_0000             => "1G"
+  0x1_0000_0000_0000_0000 => "16777216T"
+}

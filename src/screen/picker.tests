@@ -1,0 +1,77 @@
+// These tests type into the picker, with no terminal, and read its screen.
+import extra/term_ui as ui
+import extra/tui { Frame }
+
+const sample = """
+  region 0xffffffffc0100000 32K  e1000e driver
+  region 0xffffc90000200000 8K   e1000e rx ring
+  region 0x000055d0c1a00000 132K nginx heap
+  region 0x000055d0c1a02f40 320  nginx heap: connection pool
+  guest 0xffffffffc0100000 0x6000000 12K r-x
+  guest 0xffffffffc0103000 0x6003000 4K  r--
+  guest 0xffffffffc0104000 0x61ff000 8K  rw-
+  guest 0xffffffffc0107000 0xc100000 4K  rw-
+  guest 0xffffc90000200000 0x4a00000 8K  rwx
+  host 0x2000000 0x142000000 66M rwx
+  host 0x6200000 0x2c9600000 2M  r-x
+  """
+
+const down = "\x1b[B"
+const escape = "\x1b"
+
+type Driver { picker: Picker, session: ui.Session }
+
+fn drive(records: Str = sample, columns: Int = 80) -> Driver {
+  parsed = snapshot.parse("guest-snapshot 1\n{records}\nend")
+  Driver { picker: Picker(parsed), session: ui.Session.new((columns, 18)) }
+}
+
+fn Driver.press(edit self, keys: Str) -> Frame {
+  @session.send_keys(keys)
+  @session.render((edit provider) => with ui.View = edit provider { @picker.show() })
+}
+
+// Returns the screen's lines, with single spaces and no borders.
+fn lines(frame: Frame) -> List<Text> {
+  frame.text().lines().map(line => line.replace("│", "").words().list().join(" "))
+}
+
+fn selection(frame: Frame) -> Text { ui.highlighted_text(frame).words().list().join(" ") }
+
+test "every region is listed at first, in order of address" {
+  var driver = drive()
+  frame = driver.press("")
+  expect lines(frame)[1] == "> part of a name 4/4"
+  expect lines(frame)[4..8] == [
+    "nginx heap 000055d0c1a00000 132K",
+    "nginx heap: connection pool 000055d0c1a02f40 320B",
+    "e1000e rx ring ffffc90000200000 8K",
+    "e1000e driver ffffffffc0100000 32K",
+  ]
+}
+
+test "fragments of a name find it, in any order" {
+  var driver = drive()
+  frame = driver.press(each("e1drv", "drv e1"))
+  expect selection(frame) == "e1000e driver ffffffffc0100000 32K"
+  expect lines(frame)[1].ends_with(" 1/4")
+}
+
+test "Down moves the selection, and typing puts it back on the best match" {
+  var driver = drive()
+  expect selection(driver.press("hea{down}")).starts_with("nginx heap: connection pool")
+  expect selection(driver.press("p")) == "nginx heap 000055d0c1a00000 132K"
+}
+
+test "Esc clears the query, and then quits" {
+  var driver = drive()
+  expect lines(driver.press("qqq")).has("No region's name matches.")
+  expect lines(driver.press(escape))[1].ends_with("4/4") and not driver.session.has_quit()
+  _ = driver.press(escape)
+  expect driver.session.has_quit()
+}
+
+test "it says so if a snapshot has no regions" {
+  var driver = drive("")
+  expect lines(driver.press("{down}\r")).has("This snapshot has no regions.")
+}
