@@ -1,8 +1,9 @@
-// How addresses and sizes are written.
+// How sizes are written.
+import snapshot/page_table { Page, page_bytes }
 import snapshot/region { Region }
 
 // Uses the largest unit that divides the size, so that it's never rounded.
-internal fn size_text(bytes: i128) -> Text {
+fn size_text(bytes: i128) -> Text {
   var amount = bytes, unit = 'B'
   for larger in "KMGT".chars {
     if amount == 0 or amount % 1024 != 0 { break }
@@ -11,6 +12,8 @@ internal fn size_text(bytes: i128) -> Text {
 
   "{amount}{unit}"
 }
+
+internal fn pages_size(pages: Page) -> Text { size_text(i128(pages) * page_bytes) }
 
 internal fn region_size(region: Region) -> Text { size_text(i128(region.last) - region.first + 1) }
 
