@@ -4,6 +4,7 @@ import extra/term_ui as ui
 import extra/tui { Style, StyledRange }
 import snapshot/region { Region }
 import ./finder { Finder }
+import ./key_help
 import ./notation
 
 const matched_style = Style { color: :yellow, bold: true }
@@ -14,9 +15,11 @@ const columns = [
   ui.TableColumn { title: "Size", width: :fit, align: :right },
 ]
 
-internal fn show(regions: [Region], edit finder: Finder) {
+// Returns the index of a region, when the user opens it.
+internal fn show(regions: [Region], edit finder: Finder) -> Size? {
+  var is_entered = false
   ui.panel("Find a region", height: :fill, () => {
-    query_line(regions, edit finder)
+    is_entered = query_line(regions, edit finder)
     ui.separator()
     if regions.is_empty() {
       ui.text("This snapshot has no regions.")
@@ -27,23 +30,30 @@ internal fn show(regions: [Region], edit finder: Finder) {
     }
   })
 
-  if finder.query.is_empty() {
-    if ui.is_pressed(:escape, help: "quit") { ui.quit() }
-  } else if ui.is_pressed(:escape, help: "clear") {
-    finder.search("")
+  if ui.is_pressed(:escape) {
+    if finder.query.is_empty() { ui.quit() } else { finder.search("") }
   }
 
-  ui.key_help()
+  key_help.show([
+    ("↑↓", "select"),
+    ("enter", "open"),
+    ("esc", if finder.query.is_empty() { "quit" } else { "clear" }),
+  ])
+  if is_entered { finder.choice() } else { none }
 }
 
-fn query_line(regions: [Region], edit finder: Finder) {
+// Returns true at Enter.
+fn query_line(regions: [Region], edit finder: Finder) -> Bool {
+  var is_entered = false
   ui.row(gap: 1, () => {
     ui.label(">", style: ui.theme().focus)
     var query = copy finder.query
-    _ = ui.text_input("query", edit query, placeholder: "part of a name")
+    is_entered = ui.text_input("query", edit query, placeholder: "part of a name")
     finder.search(query)
     ui.label("{finder.matches.size}/{regions.size}", style: ui.theme().muted)
   })
+
+  is_entered
 }
 
 fn match_list(regions: [Region], edit finder: Finder) {

@@ -75,3 +75,52 @@ test "it says so if a snapshot has no regions" {
   var driver = drive("")
   expect lines(driver.press("{down}\r")).has("This snapshot has no regions.")
 }
+
+const driver_rows: List<Text> = [
+  "ffffffffc0100000 12K 06000000-06002fff 146000000-146002fff r-x",
+  "ffffffffc0103000 4K 06003000-06003fff 146003000-146003fff r--",
+  "ffffffffc0104000 4K 061ff000-061fffff 1461ff000-1461fffff rw-",
+  "ffffffffc0105000 4K 06200000-06200fff 2c9600000-2c9600fff r--",
+  "ffffffffc0106000 4K not mapped - hole",
+  "ffffffffc0107000 4K 0c100000-0c100fff not backed hole",
+]
+
+// Returns the rows of the open region's table.
+fn rows(frame: Frame) -> List<Text> { lines(frame)[5..].filter(line => line.starts_with("ffff")) }
+
+test "Enter opens the selected region, with its runs and holes" {
+  var driver = drive()
+  frame = driver.press("drv\r")
+  expect lines(frame)[0].contains("e1000e driver")
+  expect lines(frame)[1..3]
+    == ["ffffffffc0100000-ffffffffc0107fff 32K", "4 runs, 2 holes, 6 of 8 pages mapped"]
+  expect rows(frame) == driver_rows
+  expect selection(driver.press(down)) == driver_rows[1]
+}
+
+test "Enter opens nothing if nothing matches" {
+  var driver = drive()
+  expect lines(driver.press("zzz\r")).has("No region's name matches.")
+}
+
+test "Esc goes back to the same search, and q quits from a region" {
+  var driver = drive()
+  before = driver.press("heap{down}").text()
+  expect lines(driver.press("\r"))[1] == "000055d0c1a02f40-000055d0c1a0307f 320B"
+  expect driver.press(escape).text() == before and not driver.session.has_quit()
+  _ = driver.press("\rq")
+  expect driver.session.has_quit()
+}
+
+test "no address is cut off, however narrow the terminal" {
+  var driver = drive(columns: each(40..80))
+  text = driver.press("drv\r").text()
+  expect text.contains("06000000-06002fff") and text.contains("146000000-146002fff")
+  expect text.contains("r-x") and not text.lines()[4..10].any(line => line.contains("…"))
+}
+
+test "a name can't send codes to the terminal" {
+  var driver = drive("region 0x0 4K a\x1b[2Jb\x07")
+  text = driver.press(each("", "ab", "\r")).text()
+  expect text.contains("a?[2Jb?")
+}
