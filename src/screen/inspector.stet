@@ -4,6 +4,11 @@ import translation
 import translation/span { Span }
 import ./span_table { Layout }
 
+internal table Direction | step: Int {
+  previous               | -1
+  next                   | 1
+}
+
 internal data Totals { runs: Int, holes: Int, mapped_pages: Int, pages: Int }
 
 internal type Inspector {
@@ -19,6 +24,16 @@ internal fn Inspector.new(snapshot: Snapshot, region_index: Size) -> Inspector {
 
   spans = translation.spans_of(snapshot, snapshot.regions[region_index])
   Inspector { region_index, layout: Layout.fitting(spans), totals: totals_of(spans), spans }
+}
+
+// Neighbors go by address, whatever the search matched.
+internal fn Inspector.neighbor(self, snapshot: Snapshot, direction: Direction) -> Size? {
+  index = @region_index + direction.step
+  if 0 <= index < snapshot.regions.size { index } else { none }
+}
+
+internal fn Inspector.jump(edit self, snapshot: Snapshot, direction: Direction) {
+  if @neighbor(snapshot, direction) is some(index) { self = Inspector(snapshot, index) }
 }
 
 fn totals_of(spans: [Span]) -> Totals {

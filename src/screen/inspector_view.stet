@@ -4,7 +4,7 @@ import extra/term_ui as ui
 import extra/tui { Style }
 import snapshot/region { Region }
 import translation/span { Backing }
-import ./inspector { Inspector, Totals }
+import ./inspector { Direction, Inspector, Totals }
 import ./key_help
 import ./notation
 
@@ -21,10 +21,22 @@ internal fn show(snapshot: Snapshot, edit inspector: Inspector) {
   ui.panel(region.name, height: :fill, () => {
     summary(region, inspector.totals)
     ui.separator()
-    ui.with_size((columns, _) => span_list(edit inspector, columns))
+
+    // The component gives each region a scroll position of its own.
+    ui.component(
+      "{inspector.region_index}",
+      () => ui.with_size((columns, _) => span_list(edit inspector, columns)),
+    )
+    ui.separator()
+    ui.row(gap: 2, () => {
+      ui.label(neighbor_label(snapshot, inspector, :previous), width: :fill)
+      ui.label(neighbor_label(snapshot, inspector, :next), align: :right, width: :fill)
+    })
   })
 
-  key_help.show([("↑↓", "scroll"), ("esc", "back"), ("q", "quit")])
+  if ui.is_pressed(:left) or ui.is_pressed(:char('p')) { inspector.jump(snapshot, :previous) }
+  if ui.is_pressed(:right) or ui.is_pressed(:char('n')) { inspector.jump(snapshot, :next) }
+  key_help.show([("↑↓", "scroll"), ("←→", "neighbor"), ("esc", "back"), ("q", "quit")])
 }
 
 fn summary(region: Region, totals: Totals) {
@@ -33,6 +45,15 @@ fn summary(region: Region, totals: Totals) {
   ui.label(
     "{totals.runs.with_noun("run", "runs")}, {totals.holes.with_noun("hole", "holes")}, {mapped}"
   )
+}
+
+fn neighbor_label(snapshot: Snapshot, inspector: Inspector, direction: Direction) -> Text {
+  index = inspector.neighbor(snapshot, direction) else return ""
+  name = snapshot.regions[index].name
+  match direction {
+    :previous => "← {name}"
+    :next => "{name} →"
+  }
 }
 
 fn span_list(edit inspector: Inspector, columns: Size) {

@@ -17,6 +17,9 @@ const sample = """
   """
 
 const down = "\x1b[B"
+const right = "\x1b[C"
+const left = "\x1b[D"
+const end = "\x1b[F"
 const escape = "\x1b"
 
 type Driver { picker: Picker, session: ui.Session }
@@ -123,4 +126,31 @@ test "a name can't send codes to the terminal" {
   var driver = drive("region 0x0 4K a\x1b[2Jb\x07")
   text = driver.press(each("", "ab", "\r")).text()
   expect text.contains("a?[2Jb?")
+}
+
+test "a region names its neighbors by address, and jumps to them" {
+  var driver = drive()
+  (back, forward) = each((left, right), ("p", "n"))
+  expect lines(driver.press("ring\r")).has("← nginx heap: connection pool e1000e driver →")
+  expect rows(driver.press(forward)) == driver_rows
+  expect lines(driver.press(back.repeat(2)))[0].contains("connection pool")
+}
+
+test "the first and last regions have a neighbor on one side only" {
+  var driver = drive()
+  first = driver.press("\r")
+  expect lines(first).has("nginx heap: connection pool →")
+  expect driver.press(left).text() == first.text()
+  last = driver.press("nnn{down}")
+  expect lines(last).has("← e1000e rx ring")
+  expect selection(driver.press(right)) == driver_rows[1]
+}
+
+test "a jump starts at the top of the new region" {
+  var records = "region 0x0 400K low\nregion 0x1000 400K high"
+  for page in 0..100 { records.add("\nguest 0x{page.hex(1)}000 0x0 4K rwx") }
+  var driver = drive(records)
+  expect selection(driver.press("\r{end}")).starts_with("0000000000063000")
+  expect selection(driver.press(right)).starts_with("0000000000001000")
+  expect selection(driver.press(down)).starts_with("0000000000002000")
 }
