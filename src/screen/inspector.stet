@@ -1,6 +1,7 @@
-// The region that's open. This knows nothing about drawing or keys.
+// The region that's open, and the filter on it. This knows nothing about drawing or keys.
 import snapshot { Snapshot }
 import translation
+import translation/filter { Filter }
 import translation/span { Span }
 import ./span_table { Layout }
 
@@ -16,14 +17,45 @@ internal type Inspector {
   pub readonly spans: List<Span>,
   pub readonly layout: Layout,
   pub readonly totals: Totals,
-  pub selected: Size = 0,  // an index of `spans`
+  pub readonly filter: Filter,
+  pub readonly rows: List<Span>,
+  pub selected: Size = 0,  // an index of `rows`
 }
+  // The rows are the spans that the filter keeps, all of them, unchanged and in order.
+  claim @rows == @spans.filter(span => @filter.keeps(span))
 
-internal fn Inspector.new(snapshot: Snapshot, region_index: Size) -> Inspector {
+internal fn Inspector.new(
+  snapshot: Snapshot,
+  region_index: Size,
+  filter: Filter = Filter {},
+) -> Inspector {
   require region_index < snapshot.regions.size
+  claim result.region_index == region_index and result.filter == filter
+  claim result.spans == translation.spans_of(snapshot, snapshot.regions[region_index])
 
   spans = translation.spans_of(snapshot, snapshot.regions[region_index])
-  Inspector { region_index, layout: Layout.fitting(spans), totals: totals_of(spans), spans }
+  rows = spans.filter(span => filter.keeps(span))
+  Inspector {
+    region_index,
+    layout: Layout.fitting(spans),
+    totals: totals_of(spans),
+    filter,
+    rows,
+    spans,
+  }
+}
+
+// The selection stays on its span, or goes to the next one that's still shown, or else the last.
+internal fn Inspector.set_filter(edit self, filter: Filter) {
+  claim @filter == filter and @spans == old @spans and @region_index == old @region_index
+
+  anchor = @rows.get(@selected)?.first
+  @filter = filter
+  @rows = @spans.filter(span => filter.keeps(span))
+  @selected = 0
+  if anchor is some(page) and not @rows.is_empty() {
+    @selected = min(@rows.partition_point(span => span.first < page), @rows.size - 1)
+  }
 }
 
 // Neighbors go by address, whatever the search matched.
@@ -33,7 +65,7 @@ internal fn Inspector.neighbor(self, snapshot: Snapshot, direction: Direction) -
 }
 
 internal fn Inspector.jump(edit self, snapshot: Snapshot, direction: Direction) {
-  if @neighbor(snapshot, direction) is some(index) { self = Inspector(snapshot, index) }
+  if @neighbor(snapshot, direction) is some(index) { self = Inspector(snapshot, index, @filter) }
 }
 
 fn totals_of(spans: [Span]) -> Totals {

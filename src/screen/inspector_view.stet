@@ -2,7 +2,9 @@
 import snapshot { Snapshot }
 import extra/term_ui as ui
 import extra/tui { Style }
+import snapshot/permissions { Access }
 import snapshot/region { Region }
+import translation/filter { Filter }
 import translation/span { Backing }
 import ./inspector { Direction, Inspector, Totals }
 import ./key_help
@@ -16,10 +18,17 @@ table row_style(backing: Backing) -> Style {
   :guest_hole   => Style { dim: true }
 }
 
+table adjective(access: Access) -> Str {
+  :reading   => "readable"
+  :writing   => "writable"
+  :executing => "executable"
+}
+
 internal fn show(snapshot: Snapshot, edit inspector: Inspector) {
   region = snapshot.regions[inspector.region_index]
   ui.panel(region.name, height: :fill, () => {
     summary(region, inspector.totals)
+    if not inspector.filter.is_clear() { filter_line(inspector) }
     ui.separator()
 
     // The component gives each region a scroll position of its own.
@@ -36,7 +45,19 @@ internal fn show(snapshot: Snapshot, edit inspector: Inspector) {
 
   if ui.is_pressed(:left) or ui.is_pressed(:char('p')) { inspector.jump(snapshot, :previous) }
   if ui.is_pressed(:right) or ui.is_pressed(:char('n')) { inspector.jump(snapshot, :next) }
-  key_help.show([("↑↓", "scroll"), ("←→", "neighbor"), ("esc", "back"), ("q", "quit")])
+  for access in Access.all {
+    if ui.is_pressed(:char(access.letter)) { inspector.set_filter(inspector.filter.cycled(access)) }
+  }
+
+  if ui.is_pressed(:char('a')) { inspector.set_filter(Filter {}) }
+  key_help.show([
+    ("↑↓", "scroll"),
+    ("←→", "neighbor"),
+    ("r w x", "filter"),
+    ("a", "show all"),
+    ("esc", "back"),
+    ("q", "quit"),
+  ])
 }
 
 fn summary(region: Region, totals: Totals) {
@@ -45,6 +66,17 @@ fn summary(region: Region, totals: Totals) {
   ui.label(
     "{totals.runs.with_noun("run", "runs")}, {totals.holes.with_noun("hole", "holes")}, {mapped}"
   )
+}
+
+fn filter_line(inspector: Inspector) {
+  demands = Access.all.filter_map(access => match inspector.filter.demand(access) {
+    :either => none
+    :allowed => "{adjective(access)}"
+    :denied => "not {adjective(access)}"
+  })
+
+  shown = "{inspector.rows.size.with_commas()} of {inspector.totals.runs.with_noun("run", "runs")}"
+  ui.label("Showing {shown}: {demands.join(", ")}", style: ui.theme().focus)
 }
 
 fn neighbor_label(snapshot: Snapshot, inspector: Inspector, direction: Direction) -> Text {
@@ -57,11 +89,12 @@ fn neighbor_label(snapshot: Snapshot, inspector: Inspector, direction: Direction
 }
 
 fn span_list(edit inspector: Inspector, columns: Size) {
+  if inspector.rows.is_empty() { return ui.text("No run has these permissions.") }
   heading = inspector.layout.heading()
   is_wide = heading.size + scrollbar_columns <= columns
   if is_wide { ui.label(heading, style: Style { bold: true }) }
-  inspector.selected = ui.list("spans", inspector.spans.size, inspector.selected, index => {
-    span = inspector.spans[index]
+  inspector.selected = ui.list("spans", inspector.rows.size, inspector.selected, index => {
+    span = inspector.rows[index]
     style = row_style(span.backing)
     if is_wide {
       ui.label(inspector.layout.row(span), style: style)

@@ -1,4 +1,5 @@
 // These tests type into the picker, with no terminal, and read its screen.
+import translation
 import extra/term_ui as ui
 import extra/tui { Frame }
 
@@ -153,4 +154,57 @@ test "a jump starts at the top of the new region" {
   expect selection(driver.press("\r{end}")).starts_with("0000000000063000")
   expect selection(driver.press(right)).starts_with("0000000000001000")
   expect selection(driver.press(down)).starts_with("0000000000002000")
+}
+
+test "a letter demands its permission, then its absence, and then neither" {
+  var driver = drive()
+  frame = driver.press("drv\rw")
+  expect rows(frame) == [driver_rows[2]] and lines(frame).has("Showing 1 of 4 runs: writable")
+  expect rows(driver.press("w")) == [driver_rows[0], driver_rows[1], driver_rows[3]]
+  expect rows(driver.press("w")) == driver_rows
+}
+
+test "demands combine, and a shows everything again" {
+  var driver = drive()
+  frame = driver.press("drv\rrwwxx")
+  expect rows(frame) == [driver_rows[1], driver_rows[3]]
+  expect lines(frame).has("Showing 2 of 4 runs: readable, not writable, not executable")
+  expect rows(driver.press("a")) == driver_rows
+}
+
+test "the filter lasts through a jump, but not through a new search" {
+  var driver = drive()
+  expect lines(driver.press("drv\rwx")).has("No run has these permissions.")
+  expect rows(driver.press(left))
+    == ["ffffc90000200000 8K 04a00000-04a01fff 144a00000-144a01fff rwx"]
+  _ = driver.press(escape)
+  expect rows(driver.press("\r")) == driver_rows
+}
+
+test "the selection stays as near as the filter allows" {
+  var driver = drive()
+  expect selection(driver.press("drv\r{down}r")) == driver_rows[1]
+  expect selection(driver.press("w")) == driver_rows[2]
+  expect selection(driver.press("w")) == driver_rows[3]
+  expect selection(driver.press("a")) == driver_rows[3]
+  expect selection(driver.press("x")) == driver_rows[0]
+}
+
+type Width = Int where 1 <= it <= 120
+type Choices = List<u8> where it.size <= 40
+
+test "whatever is pressed, the rows belong to the region that's named" (
+  columns: Width,
+  choices: Choices,
+) {
+  keys = ["\r", "\r", escape, down, end, left, right, "r", "w", "x", "a", "e", "\t", "\x7f"]
+  var driver = drive(columns: columns)
+  for choice in choices {
+    _ = driver.press(keys[Int(choice) % keys.size])
+    if driver.picker.inspector is some(open) {
+      parsed = driver.picker.snapshot
+      expect open.spans == translation.spans_of(parsed, parsed.regions[open.region_index])
+      expect open.rows.is_empty() or open.selected < open.rows.size
+    }
+  }
 }

@@ -1,0 +1,69 @@
+// Chooses runs by their effective permissions.
+pub module
+
+import snapshot/permissions { Access }
+import ./span { Span }
+
+pub type Demand = either | allowed | denied
+
+pub data Filter {
+  reading: Demand = :either,
+  writing: Demand = :either,
+  executing: Demand = :either,
+}
+
+pub fn Filter.demand(self, access: Access) -> Demand {
+  match access {
+    :reading => @reading
+    :writing => @writing
+    :executing => @executing
+  }
+}
+
+pub fn Filter.is_clear(self) -> Bool {
+  claim result == every access: Access { @demand(access) is :either }
+
+  self == Filter {}
+}
+
+// Returns the filter with the next demand on this access.
+pub fn Filter.cycled(self, access: Access) -> Filter {
+  next: Demand = match @demand(access) {
+    :either => :allowed
+    :allowed => :denied
+    :denied => :either
+  }
+
+  match access {
+    :reading => Filter { ..self, reading: next }
+    :writing => Filter { ..self, writing: next }
+    :executing => Filter { ..self, executing: next }
+  }
+}
+
+pub fn Filter.keeps(self, span: Span) -> Bool {
+  // A run is kept exactly when it meets every demand.
+  claim if span.backing is :run(_, _, permissions) {
+    result == every access: Access {
+      match @demand(access) {
+        :either => true
+        :allowed => permissions.allows(access)
+        :denied => not permissions.allows(access)
+      }
+    }
+  }
+
+  // A hole has no permissions, so it can't pass for a read-only run. Only a clear filter keeps it.
+  claim if span.backing is not :run(_, _, _) { result == @is_clear() }
+
+  :run(_, _, permissions) = span.backing else return @is_clear()
+  meets(@reading, permissions.is_readable)
+    and meets(@writing, permissions.is_writable)
+    and meets(@executing, permissions.is_executable)
+}
+
+table meets(demand: Demand, is_allowed: Bool) -> Bool {
+  :allowed | false => false
+  :denied  | true  => false
+  _        | _     => true
+}
