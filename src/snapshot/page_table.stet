@@ -17,10 +17,19 @@ pub fn page_of(address: u64) -> Page { Int(address / page_bytes) }
 pub data Entry { first: Page, end: Page, frame: Page, permissions: Permissions }
   where first < end and frame + (end - first) <= page_count
 
-pub type PageTable { pub readonly entries: List<Entry> }
+const block_entries = 64
+
+// `block_ends` is small enough to stay in the cache, where a search of millions of entries would
+// miss it at nearly every step.
+pub type PageTable { pub readonly entries: List<Entry>, block_ends: List<Page> }
   // The entries are in order, and no page is mapped twice.
   claim every later in 0..@entries.size {
     every earlier in 0..later { @entries[earlier].end <= @entries[later].first }
+  }
+  // Each whole block of entries has the end of its last one.
+  claim @block_ends.size == @entries.size / block_entries
+  claim every block in 0..@block_ends.size {
+    @block_ends[block] == @entries[(block + 1) * block_entries - 1].end
   }
 
 pub data Overlap { page: Page }
@@ -43,7 +52,11 @@ pub fn PageTable.new(take entries: List<Entry>) -> PageTable fails Overlap {
     if entries[at].first < entries[at - 1].end { fail Overlap { page: entries[at].first } }
   }
 
-  PageTable { entries }
+  block_ends = List.filled_by(
+    entries.size / block_entries,
+    block => entries[(block + 1) * block_entries - 1].end,
+  )
+  PageTable { entries, block_ends }
 }
 
 pub fn PageTable.look_up(self, page: Page) -> Lookup {
@@ -55,7 +68,8 @@ pub fn PageTable.look_up(self, page: Page) -> Lookup {
       and every other in page..end { entry_for(self, other) is none }
   }
 
-  at = @entries.partition_point(entry => entry.end <= page)
+  start = @block_ends.partition_point(end => end <= page) * block_entries
+  at = start + @entries[start..].first_items(block_entries).count(entry => entry.end <= page)
   entry = @entries.get(at) else return :unmapped_until(page_count)
   if entry.first <= page { :mapped(entry) } else { :unmapped_until(entry.first) }
 }

@@ -12,6 +12,17 @@ test "a lookup finds the page's entry, or says where its gap ends" {
   expect found.look_up(each(9, page_count - 1)) == :unmapped_until(page_count)
 }
 
+test "a lookup works across blocks, whether or not the last is whole" {
+  count = each(63, 64, 65, 128, 200)
+  found = PageTable(List.filled_by(count, at => entry(2 * at + 1, 2 * at + 2)))
+  for at in 0..count {
+    expect found.look_up(2 * at) == :unmapped_until(2 * at + 1)
+    expect found.look_up(2 * at + 1) == :mapped(entry(2 * at + 1, 2 * at + 2))
+  }
+
+  expect found.look_up(2 * count) == :unmapped_until(page_count)
+}
+
 test "an empty table maps nothing" {
   expect PageTable([]).look_up(0) == :unmapped_until(page_count)
 }
