@@ -18,9 +18,18 @@ Options is cli.Cli { file as "SNAPSHOT" }
 // How long the program has to finish after a signal such as SIGTERM.
 const time_to_stop = 5s
 
+const max_header_bytes = 4096
+
 fn load(path: Path) -> Snapshot {
-  var parser = Parser.new()
-  io.reader(path).each_line(line => parser.add_line(line))
+  var parser = Parser.new(), reader = io.reader(path)
+
+  // A raw memory dump that's given by mistake may go on for gigabytes without a line break.
+  first_line = reader.read_line(max_header_bytes) catch io.Error { reason: :too_large, .. } {
+    fail Invalid { line_number: 1, problem: :not_a_snapshot }
+  }
+
+  if first_line is some(header) { parser.add_line(header) }
+  reader.each_line(line => parser.add_line(line))
   parser.finish()
 }
 

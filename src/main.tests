@@ -60,3 +60,8 @@ test "it says which line of a snapshot is wrong, and draws nothing" {
   expect main() == 1 and Stdout.out.is_empty()
   expect Log.lines == ["regionpick: vm.snap: line 2: expected `region ADDRESS SIZE NAME`"]
 }
+
+test "a raw dump or an empty file isn't a snapshot" {
+  Fs.files["vm.snap"] = List.filled(each(0, 100_000), u8(0))
+  expect main() == 1 and Log.lines[0].contains("line 1: this isn't a snapshot")
+}
