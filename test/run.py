@@ -1,0 +1,71 @@
+#!/usr/bin/env python3
+"""Types into the built program, $PROGRAM, on a pseudo-terminal: the example, and a large snapshot."""
+import fcntl
+import os
+import pty
+import random
+import select
+import struct
+import subprocess
+import termios
+from pathlib import Path
+
+EXAMPLE = Path(__file__).resolve().parent.parent / "examples" / "linux-guest.snap"
+
+
+def play(snapshot, steps):
+    """Types each step's keys and waits for its text. Then it quits from the open region."""
+    keyboard, terminal = pty.openpty()
+    fcntl.ioctl(terminal, termios.TIOCSWINSZ, struct.pack("4H", 24, 80, 0, 0))
+    program = subprocess.Popen([os.environ["PROGRAM"], snapshot], stdin=terminal, stdout=terminal)
+    os.close(terminal)
+    try:
+        for keys, expected in steps:
+            os.write(keyboard, keys.encode())
+            drawn = b""
+            while expected.encode() not in drawn:
+                assert select.select([keyboard], [], [], 60)[0], f"no {expected!r} in {drawn!r}"
+                drawn += os.read(keyboard, 65536)
+
+        os.write(keyboard, b"q")
+        try:
+            while select.select([keyboard], [], [], 60)[0] and os.read(keyboard, 65536):
+                pass
+        except OSError:
+            pass  # On Linux, this is how a read says that the program has closed the terminal.
+        assert program.wait(10) == 0
+    finally:
+        program.kill()
+        os.close(keyboard)
+
+
+def write_large(path, pages, regions):
+    """No two pages can merge, since only even frames are used. Half of them can be written."""
+    base = 0xFFFF888000000000
+    frames = list(range(pages))
+    random.Random(1).shuffle(frames)
+    with open(path, "w") as file:
+        file.write(f"guest-snapshot 1\nregion {base:#x} {pages * 4}K whole guest\n")
+        for index in range(regions):
+            file.write(f"region {base + index * 4096:#x} 4K slab object {index}\n")
+        for page, frame in enumerate(frames):
+            file.write(f"guest {base + page * 4096:#x} {frame * 2 * 4096:#x} 4K rw-\n")
+            permissions = "rwx" if frame % 2 else "r-x"
+            file.write(f"host {frame * 2 * 4096:#x} {frame * 3 * 4096:#x} 4K {permissions}\n")
+        file.write("end\n")
+
+
+play(EXAMPLE, [
+    ("", "virtio_balloon driver"),
+    ("e1drv\r", "ffffffffc0105000    4K  06200000-06200fff  2c9600000-2c9600fff  r--"),
+    ("w", "Showing 1 of 4 runs: writable"),
+    ("n", "ffffffffc0202000    8K  06402000-06403fff  2c9802000-2c9803fff  rw-"),
+])
+
+write_large("large.snap", pages=1 << 20, regions=100_000)
+play("large.snap", [
+    ("", "100001/100001"),
+    ("whole\r", "1,048,576 runs, 0 holes, 1,048,576 of 1,048,576 pages mapped"),
+    ("w", "Showing 524,288 of 1,048,576 runs: writable"),
+    ("\x1b[Fn", "ffff888000000000-ffff888000000fff"),
+])
