@@ -13,3 +13,13 @@
 5. No two neighboring runs could be merged.
 6. A filter only hides rows. It never changes one, or hides a run that I asked for.
 7. A snapshot that's cut short, malformed or maps a page twice is refused, so I never see a guess.
+
+## Other rules
+- Holes merge as runs do. Pages that the host doesn't back are one hole only while their guest-physical frames are consecutive.
+- A page that both stages map is in a run even if they have no permission in common. It shows `---`.
+- A region that begins or ends inside a page shows that whole page.
+- Regions that begin at the same address are ordered with the larger first, and then as in the file. Jumping stops at the first and last regions, and ignores the search.
+- A search ignores case unless it has a capital letter. An empty one lists every region by address.
+- A filter hides the holes. It lasts through a jump, and is cleared by going back to the search. The totals above it are always for the whole region.
+- If the table is too wide for the terminal, each run or hole takes three lines.
+- The exit code is 0 after quitting, 130 after Ctrl-C, 2 for a wrong command line, and 1 if the snapshot or the terminal can't be used. A refused snapshot's message has the line's number.
