@@ -1,3 +1,5 @@
+import ./permissions { Permissions }
+
 fn parse_records(records: Str) -> Snapshot { parse("guest-snapshot 1\n{records}\nend\n") }
 
 fn summary(entry: Entry) -> Text {
@@ -86,4 +88,144 @@ test "a snapshot that's cut short at any byte is refused" {
   whole = "guest-snapshot 1\nregion 0x0 4K the end\nguest 0x0 0x0 4K rwx\nhost 0x0 0x0 4K rwx\nend"
   expect parse(whole) succeeds
   for size in 0..whole.size { expect parse(whole[..size]) fails Invalid { .. } }
+}
+
+// The rest writes snapshots from drawn values, in every spelling that the format allows.
+table Unit | bytes: Int | suffix: Str {
+  byte     | 1          | ""
+  kibibyte | 1 << 10    | "K"
+  mebibyte | 1 << 20    | "M"
+  gibibyte | 1 << 30    | "G"
+  tebibyte | 1 << 40    | "T"
+}
+
+// Where an address lies. Drawn numbers lean toward 0, so they'd seldom reach these by themselves.
+table Zone | first_page: Int {
+  low      | 0
+  above_4g | 0x10_0000
+  user     | 0x7_f3a1_0000
+  kernel   | 0xf_fff8_8800_0000
+  top      | 0xf_ffff_ffff_0000
+}
+
+type Place = in_zone(Zone, u16) | anywhere(u64)
+type Amount = Int where 1 <= it <= 5000
+type Stage = guest | host
+data Spelling { is_hex_size: Bool, is_upper: Bool, is_padded: Bool, has_tabs: Bool, has_cr: Bool }
+
+data Record { kind: Kind, place: Place, amount: Amount, unit: Unit, spelling: Spelling }
+
+type Kind = region(u8) | entry(Stage, Place, Permissions) | comment
+
+const names: [Str] = ["heap", "end", "# 2", "café  au\tlait", "guest 0x0 0x0 4K rwx", "4K"]
+
+fn Place.page(self) -> Int {
+  match self {
+    :in_zone(zone, offset) => zone.first_page + offset
+    :anywhere(number) => Int(number % (1 << 52))
+  }
+}
+
+// A region may begin inside a page.
+fn Record.first_byte(self) -> i128 {
+  i128(@place.page()) * 4096 + if @kind is :region(offset) { Int(offset) * 16 } else { 0 }
+}
+
+// How many of its unit the size has. An entry's size has to be whole pages.
+fn Record.count(self) -> Int {
+  if @kind is :region(_) { @amount } else { @amount * max(4096 / @unit.bytes, 1) }
+}
+
+fn Record.bytes(self) -> Int { @count() * @unit.bytes }
+
+fn Spelling.hex(self, number: i128) -> Text {
+  digits = u64(number).hex(if @is_padded { 20 } else { 1 })
+  "0x{if @is_upper { digits.upper_ascii() } else { digits }}"
+}
+
+fn Record.line(self) -> Text {
+  address = @spelling.hex(@first_byte())
+  size = if @spelling.is_hex_size { @spelling.hex(@bytes()) } else { "{@count()}{@unit.suffix}" }
+  words: List<Text> = match @kind {
+    :region(choice) => ["region", address, size, names[Int(choice) % names.size]]
+    :comment => ["#guest", address, address, size, "rwx"]
+    :entry(stage, target, allowed) => [
+      stage.name,
+      address,
+      @spelling.hex(i128(target.page()) * 4096),
+      size,
+      (if allowed.is_readable { "r" } else { "-" })
+        + (if allowed.is_writable { "w" } else { "-" })
+        + (if allowed.is_executable { "x" } else { "-" }),
+    ]
+  }
+
+  (gap, margin) = if @spelling.has_tabs { ("\t ", "\t") } else { (" ", "") }
+  "{margin}{words.join(gap)}{margin}{if @spelling.has_cr { "\r" } else { "" }}"
+}
+
+// Returns why the record can't follow these ones, or none if it can.
+fn Record.objection(self, earlier: [Record]) -> Problem? {
+  if @kind is :comment { return none }
+  (first, end) = (@first_byte(), @first_byte() + @bytes())
+  if end > i128(1) << 64 { return :past_the_top }
+  :entry(stage, target, _) = @kind else return none
+  if target.page() + @bytes() / 4096 > 1 << 52 { return :past_the_top }
+  is_taken = earlier.any(
+    other => other.kind is :entry(other_stage, _, _)
+      and other_stage == stage
+      and other.first_byte() < end
+      and first < other.first_byte() + other.bytes()
+  )
+  if is_taken { :mapped_twice } else { none }
+}
+
+fn entries_in(records: [Record], stage: Stage) -> List<Entry> {
+  var entries = List<Entry>()
+  for record in records {
+    if record.kind is :entry(its_stage, target, allowed) and its_stage == stage {
+      first = record.place.page()
+      end = first + record.bytes() / 4096
+      entries.push(Entry { first, end, frame: target.page(), permissions: allowed })
+    }
+  }
+
+  entries.sorted_by(entry => entry.first)
+}
+
+fn regions_in(records: [Record]) -> List<Region> {
+  var regions = List<Region>()
+  for record in records {
+    :region(choice) = record.kind else continue
+    (first, last) = (u64(record.first_byte()), u64(record.first_byte() + record.bytes() - 1))
+    at = regions.count(other => other.first < first or other.first == first and other.last >= last)
+    regions.insert(at, Region { name: names[Int(choice) % names.size], first, last })
+  }
+
+  regions
+}
+
+fn parse_drawn(records: [Record]) -> Snapshot {
+  parse_records(records.map(record => record.line()).join("\n"))
+}
+
+test "a snapshot holds just what its lines give, and one bad record gets it refused" (
+  drawn: List<Record>,
+) {
+  var records = List<Record>()
+  for record in drawn {
+    if record.objection(records) is some(problem) {
+      expect parse_drawn(records + [record]) fails Invalid {
+        line_number: records.size + 2,
+        problem,
+      }
+    } else {
+      records.push(record)
+    }
+  }
+
+  found = parse_drawn(records)
+  expect found.guest.entries == entries_in(records, :guest)
+  expect found.host.entries == entries_in(records, :host)
+  expect found.regions == regions_in(records)
 }
