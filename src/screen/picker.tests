@@ -1,7 +1,7 @@
 // These tests type into the picker, with no terminal, and read its screen.
 import translation
-import extra/term_ui as ui
 import extra/tui { Frame }
+import ./driving { Driver, down, end, escape, left, lines, right, selection }
 
 const sample = """
   region 0xffffffffc0100000 32K  e1000e driver
@@ -17,30 +17,7 @@ const sample = """
   host 0x6200000 0x2c9600000 2M  r-x
   """
 
-const down = "\x1b[B"
-const right = "\x1b[C"
-const left = "\x1b[D"
-const end = "\x1b[F"
-const escape = "\x1b"
-
-type Driver { picker: Picker, session: ui.Session }
-
-fn drive(records: Str = sample, columns: Int = 80) -> Driver {
-  parsed = snapshot.parse("guest-snapshot 1\n{records}\nend")
-  Driver { picker: Picker(parsed), session: ui.Session.new((columns, 18)) }
-}
-
-fn Driver.press(edit self, keys: Str) -> Frame {
-  @session.send_keys(keys)
-  @session.render((edit provider) => with ui.View = edit provider { @picker.show() })
-}
-
-// Returns the screen's lines, with single spaces and no borders.
-fn lines(frame: Frame) -> List<Text> {
-  frame.text().lines().map(line => line.replace("│", "").words().list().join(" "))
-}
-
-fn selection(frame: Frame) -> Text { ui.highlighted_text(frame).words().list().join(" ") }
+fn drive(records: Str = sample, columns: Int = 80) -> Driver { Driver(records, columns, 18) }
 
 test "every region is listed at first, in order of address" {
   var driver = drive()

@@ -1,0 +1,35 @@
+// Types into the picker, with no terminal, and reads its screen.
+import snapshot
+import extra/term_ui as ui
+import extra/tui { Frame }
+import ./picker { Picker }
+
+pub const up = "\x1b[A"
+pub const down = "\x1b[B"
+pub const right = "\x1b[C"
+pub const left = "\x1b[D"
+pub const page_up = "\x1b[5~"
+pub const page_down = "\x1b[6~"
+pub const end = "\x1b[F"
+pub const escape = "\x1b"
+
+pub data Driver { picker: Picker, session: ui.Session }
+
+pub fn Driver.new(records: Str, columns: Int, height: Int) -> Driver {
+  parsed = snapshot.parse("guest-snapshot 1\n{records}\nend")
+  Driver { picker: Picker(parsed), session: ui.Session.new((columns, height)) }
+}
+
+pub fn Driver.press(edit self, keys: Str) -> Frame {
+  @session.send_keys(keys)
+  @session.render((edit provider) => with ui.View = edit provider { @picker.show() })
+}
+
+// Returns a text's lines, with single spaces and no borders or scrollbar.
+fn squeezed(text: Str) -> List<Text> {
+  text.lines().map(line => line.replace("│", "").replace("┃", "").words().list().join(" "))
+}
+
+pub fn lines(frame: Frame) -> List<Text> { squeezed(frame.text()) }
+
+pub fn selection(frame: Frame) -> Text { squeezed(ui.highlighted_text(frame)).join("\n") }

@@ -1,0 +1,91 @@
+// These tests go from a drawn region's records to the text on the screen.
+import extra/tui { Frame }
+import ./driving { Driver, lines }
+import ./plan { Expected, Plan, Row }
+
+// The borders and the scrollbar.
+const frame_columns = 3
+
+// From 44 columns, the three-line form has room for any address.
+type Columns = Int where 44 <= it <= 130
+type Width = just_wide_enough | just_too_narrow | exactly(Columns)
+
+fn Width.columns(self, expected: Expected) -> Int {
+  match self {
+    :just_wide_enough => expected.table_width + frame_columns
+    :just_too_narrow => expected.table_width + frame_columns - 1
+    :exactly(columns) => columns
+  }
+}
+
+fn is_wide_at(columns: Int, expected: Expected) -> Bool {
+  expected.table_width + frame_columns <= columns
+}
+
+// Returns the lines between the two separators, without the heading or any blank ones.
+fn listed(frame: Frame) -> List<Text> {
+  lines(frame)
+    .split_where(line => line.starts_with("─"))[1]
+    .filter(line => line != "" and line != "Guest virtual Size Guest physical Host physical Perm")
+}
+
+fn summary_on(frame: Frame) -> List<Text> { frame.text().lines()[1..3].map(line => "{line}") }
+
+// A line that's too long for the panel ends in an ellipsis.
+fn in_panel(line: Str, columns: Int) -> Text {
+  room = columns - 2
+  if line.size <= room { "│{line.pad_end(room)}│" } else { "│{line[..room - 1]}…│" }
+}
+
+// The keys that make each demand on a permission.
+table Wish | presses: Int {
+  either   | 0
+  with_it  | 1
+  without  | 2
+}
+
+fn keys_for(wishes: [Wish; 3]) -> Text {
+  "r".repeat(wishes[0].presses) + "w".repeat(wishes[1].presses) + "x".repeat(wishes[2].presses)
+}
+
+fn is_wished_for(row: Row, wishes: [Wish; 3]) -> Bool {
+  for at, wish in wishes {
+    if wish is :either { continue }
+    if row.permissions == "hole" or (row.permissions[at] == '-') != (wish is :without) {
+      return false
+    }
+  }
+
+  true
+}
+
+test "the screen has a region's exact rows and totals, in either form" (plan: Plan, width: Width) {
+  expected = plan.expected()
+  columns = width.columns(expected)
+  var driver = Driver(expected.records, columns, 3 * expected.rows.size + 8)
+  frame = driver.press("\r")
+  expect listed(frame) == expected.rows.flat_map(row => row.lines(is_wide_at(columns, expected)))
+  expect summary_on(frame) == expected.summary.map(line => in_panel(line, columns))
+}
+
+test "a filter shows and counts just the runs that were asked for, under the same totals" (
+  plan: Plan,
+  wishes: [Wish; 3],
+) {
+  expected = plan.expected()
+  var driver = Driver(expected.records, 130, expected.rows.size + 10)
+  frame = driver.press("\r" + keys_for(wishes))
+  expect summary_on(frame) == expected.summary.map(line => in_panel(line, 130))
+
+  kept = expected.rows.filter(row => is_wished_for(row, wishes))
+  if kept.is_empty() {
+    expect listed(frame) == ["No run has these permissions."]
+  } else {
+    expect listed(frame) == kept.flat_map(row => row.lines(true))
+  }
+
+  if keys_for(wishes) != "" {
+    runs = expected.rows.count(row => row.permissions != "hole")
+    expect lines(frame)[3].starts_with("Showing {kept.size} of {runs.with_noun("run")}: ")
+  }
+}
