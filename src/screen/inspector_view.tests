@@ -1,6 +1,6 @@
 // These tests go from a drawn region's records to the text on the screen.
 import extra/tui { Frame }
-import ./driving { Driver, lines }
+import ./driving { Driver, down, end, lines, page_down, page_up, selection, up }
 import ./plan { Expected, Plan, Row }
 
 // The borders and the scrollbar.
@@ -88,4 +88,59 @@ test "a filter shows and counts just the runs that were asked for, under the sam
     runs = expected.rows.count(row => row.permissions != "hole")
     expect lines(frame)[3].starts_with("Showing {kept.size} of {runs.with_noun("run")}: ")
   }
+}
+
+// The lines of the screen that aren't rows: borders, totals, separators, neighbors and keys.
+const frame_lines = 8
+
+type Length = Int where 40 <= it <= 120
+type SpareLines = Int where 0 <= it <= 25
+
+// Returns the positions of the rows that are whole on the screen, and of the selected one. The
+// screen has to be full of consecutive lines.
+fn rows_on(frame: Frame, rows: [Row], is_wide: Bool, room: Int) -> (List<Int>, Int) {
+  selected = rows.find_where(row => row.lines(is_wide).join("\n") == selection(frame))
+    else panic("the selection isn't a whole row: {selection(frame)}")
+  (shown, all) = (listed(frame), rows.flat_map(row => row.lines(is_wide)))
+  height = all.size / rows.size
+  top = selected * height - (shown.find(all[selected * height]) else panic("it's on the screen"))
+  expect shown == all[top..top + min(room, all.size)]
+
+  var whole = List<Int>()
+  for at in top.ceil_div(height)..(top + shown.size) / height { whole.push(at) }
+  (whole, selected)
+}
+
+test "scrolling puts every row of a long region on the screen, whole" (
+  plan: Plan,
+  length: Length,
+  width: Width,
+  spare_lines: SpareLines,
+  is_upward: Bool,
+  is_by_page: Bool,
+) {
+  expected = plan.expected(min_pieces: length)
+  (rows, columns) = (expected.rows, width.columns(expected))
+  is_wide = is_wide_at(columns, expected)
+  room = spare_lines + if is_wide { 1 } else { 3 }
+  var driver = Driver(expected.records, columns, frame_lines + Int(is_wide) + room)
+  var frame = driver.press(if is_upward { "\r{end}" } else { "\r" })
+  key = match (is_upward, is_by_page) {
+    (false, false) => down
+    (false, true) => page_down
+    (true, false) => up
+    (true, true) => page_up
+  }
+
+  var is_seen = List.filled(rows.size, false)
+  for presses in 0..rows.size {
+    (whole, selected) = rows_on(frame, rows, is_wide, room)
+    for at in whole { is_seen[at] = true }
+    moved = if is_upward { rows.size - 1 - selected } else { selected }
+    expect if is_by_page { moved >= presses } else { moved == presses }
+    if moved == rows.size - 1 { break }
+    frame = driver.press(key)
+  }
+
+  expect is_seen.find(false) is none
 }

@@ -21,12 +21,10 @@ type Kind = run(guest: Permissions, host: Permissions) | host_hole(Permissions) 
 type Amount = Int where 1 <= it <= 1100
 data Piece { kind: Kind, amount: Amount, scale: Scale }
 type Pieces = List<Piece> where 1 <= it.size <= 8
-type Repeats = Int where 1 <= it <= 8
 type Margin = Int where 0 <= it < 2048
 
 pub type Plan {
   pieces: Pieces,
-  repeats: Repeats,
   virtual: Zone,
   guest: Zone,
   host: Zone,
@@ -51,9 +49,9 @@ pub fn Row.lines(self, is_wide: Bool) -> List<Text> {
 data Placed { kind: Kind, pages: Int, virtual: Int, guest: Int, host: Int }
 
 // Guest frames go up with gaps between them, and host frames go down, so no two pieces can merge.
-fn Plan.placed(self) -> List<Placed> {
+fn Plan.placed(self, repeats: Int) -> List<Placed> {
   var pieces = List<Piece>()
-  for _ in 0..@repeats {
+  for _ in 0..repeats {
     for piece in @pieces {
       is_same_hole = piece.kind is :guest_hole and pieces.last()?.kind == Kind.guest_hole
       if not is_same_hole { pieces.push(piece) }
@@ -81,8 +79,9 @@ fn Plan.placed(self) -> List<Placed> {
   placed
 }
 
-pub fn Plan.expected(self) -> Expected {
-  placed = @placed()
+// The pieces are repeated until there are that many of them.
+pub fn Plan.expected(self, min_pieces: Int = 1) -> Expected {
+  placed = @placed(min_pieces.ceil_div(@pieces.size))
   runs = placed.filter(piece => piece.kind is :run(_, _))
   in_guest = placed.filter(piece => piece.kind is not :guest_hole)
   guest_digits = digits_for(in_guest.map(piece => piece.guest + piece.pages))
