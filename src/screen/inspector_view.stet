@@ -9,6 +9,7 @@ import translation/span { Backing }
 import ./inspector { Direction, Inspector, Totals }
 import ./key_help
 import ./notation
+import ./span_table { stacked_lines }
 
 const scrollbar_columns = 1
 
@@ -34,7 +35,7 @@ internal fn show(snapshot: Snapshot, edit inspector: Inspector) {
     // The component gives each region a scroll position of its own.
     ui.component(
       "{inspector.region_index}",
-      () => ui.with_size((columns, _) => span_list(edit inspector, columns)),
+      () => ui.with_size((columns, lines) => span_list(edit inspector, columns, lines)),
     )
     ui.separator()
     ui.row(gap: 2, () => {
@@ -88,10 +89,15 @@ fn neighbor_label(snapshot: Snapshot, inspector: Inspector, direction: Direction
   }
 }
 
-fn span_list(edit inspector: Inspector, columns: Size) {
+fn span_list(edit inspector: Inspector, columns: Size, lines: Size) {
   if inspector.rows.is_empty() { return ui.text("No run has these permissions.") }
   heading = inspector.layout.heading()
   is_wide = heading.size + scrollbar_columns <= columns
+
+  // The list scrolls by whole items, so nothing could bring the rest of a row into view.
+  lines_needed = if is_wide { 2 } else { stacked_lines }
+  if lines < lines_needed { return ui.label("The terminal is too short.") }
+
   if is_wide { ui.label(heading, style: Style { bold: true }) }
   inspector.selected = ui.list("spans", inspector.rows.size, inspector.selected, index => {
     span = inspector.rows[index]

@@ -144,3 +144,37 @@ test "scrolling puts every row of a long region on the screen, whole" (
 
   expect is_seen.find(false) is none
 }
+
+const too_short = "The terminal is too short."
+
+// Without the message, the three-line form would lose its host line, with nothing to show for it.
+test "a terminal says so if it has no room for a whole row" {
+  entries = "guest 0x0 0x5000 4K rwx\nhost 0x5000 0x9000 4K rwx"
+  (columns, height) = each((50, 9), (50, 10), (80, 9))
+  var driver = Driver("region 0x0 8K a\nregion 0x1000 4K b\n{entries}", columns, height)
+  expect listed(driver.press("\r")) == [too_short]
+
+  driver.session.resize((columns, 11))
+  expect selection(driver.press("")).contains("00009000-00009fff")
+  expect selection(driver.press(down)).contains("not mapped")
+
+  // The filter's line takes the last of the room, and the keys still work.
+  driver.session.resize((columns, if columns == 50 { 11 } else { 10 }))
+  expect listed(driver.press("r")) == [too_short]
+  expect selection(driver.press("a")).contains("00009000-00009fff")
+}
+
+type FewColumns = Int where 4 <= it < 44
+
+test "an address that's too wide even for the three-line form ends in an ellipsis" (
+  plan: Plan,
+  columns: FewColumns,
+) {
+  expected = plan.expected()
+  var driver = Driver(expected.records, columns, 3 * expected.rows.size + frame_lines)
+  shown = lines(driver.press("\r"))[4..]
+  for at, line in expected.rows.flat_map(row => row.lines(false)) {
+    expect shown[at] == line
+      or shown[at].strip_suffix("…") is some(start) and line.starts_with(start)
+  }
+}

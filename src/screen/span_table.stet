@@ -12,6 +12,7 @@ const size_title = "Size"
 const permissions_title = "Perm"
 const virtual_digits = 16
 const min_physical_digits = 8
+internal const stacked_lines = 3
 
 // The widths that fit all of a region's spans, so that nothing shifts as the user scrolls.
 internal data Layout {
