@@ -1,6 +1,7 @@
 // Reads the fields of a snapshot's line.
 import ./page_table { Page, page_bytes }
 import ./problem { Problem }
+import ./words
 
 const blanks = ascii_set(" \t")
 
@@ -20,9 +21,15 @@ internal fn split_word(text: Str) -> (Str, Str) {
 }
 
 // The 0x is required, or 1000 would be quietly read as a number that its writer didn't mean.
-fn address(word: Str) -> u64? { (try word.strip_prefix("0x")).bytes.parse_digits_u64(16) }
+fn address(word: Str) -> u64? {
+  claim result == words.address(word)
+
+  (try word.strip_prefix("0x")).bytes.parse_digits_u64(16)
+}
 
 fn size(word: Str) -> i128? {
+  claim result == words.size(word)
+
   if word.starts_with("0x") { return i128(try address(word)) }
   bits = unit_bits(try word.bytes.last()) else return i128(try word.to_u64())
   i128(try word.bytes[..word.size - 1].to_u64()) << bits
@@ -31,6 +38,11 @@ fn size(word: Str) -> i128? {
 // Returns the addresses of a range's first and last bytes.
 internal fn byte_range(address_word: Str, size_word: Str) -> (u64, u64) {
   claim if succeeds { result.0 <= result.1 }
+  claim if words.range(address_word, size_word) is some(bytes) {
+    succeeds and result.0 == bytes.first and result.1 + 1 == bytes.end
+  } else {
+    fails
+  }
 
   first = address(address_word) else fail Problem.bad_address
   bytes = size(size_word) else fail Problem.bad_size
@@ -41,6 +53,12 @@ internal fn byte_range(address_word: Str, size_word: Str) -> (u64, u64) {
 
 // Returns the first of a range's pages, and the page after its last.
 internal fn page_range(address_word: Str, size_word: Str) -> (Page, Page) {
+  claim if words.whole_pages(address_word, size_word) is some(bytes) {
+    succeeds and result.0 * 4096 == bytes.first and result.1 * 4096 == bytes.end
+  } else {
+    fails
+  }
+
   (first, last) = byte_range(address_word, size_word)
   if first % page_bytes != 0 or last % page_bytes != page_bytes - 1 { fail Problem.unaligned }
   (page_table.page_of(first), page_table.page_of(last) + 1)

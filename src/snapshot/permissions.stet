@@ -1,6 +1,8 @@
 // What may be done with a page.
 pub module
 
+import ./words
+
 pub table Access | letter: Char {
   reading        | 'r'
   writing        | 'w'
@@ -31,6 +33,8 @@ pub fn Permissions.intersection(self, other: Permissions) -> Permissions {
 
 // Reads a word such as "r-x".
 pub fn parse(word: Str) -> Permissions? {
+  claim result == words.permissions(word)
+
   if word.bytes is not ['r' | '-', 'w' | '-', 'x' | '-'] { return none }
   Permissions {
     is_readable: word.has('r'),
@@ -40,6 +44,8 @@ pub fn parse(word: Str) -> Permissions? {
 }
 
 pub fn Permissions.letters(self) -> Text {
+  claim words.permissions(result) == self
+
   var word = ""
   for access in Access.all {
     word.push_char(if @allows(access) { access.letter } else { '-' })
