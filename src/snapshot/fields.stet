@@ -1,4 +1,5 @@
 // Reads the fields of a snapshot's line.
+import ./format
 import ./page_table { Page, page_bytes }
 import ./problem { Problem }
 import ./words
@@ -16,6 +17,8 @@ table unit_bits(suffix: u8) -> Int? {
 
 // Returns the first word of a trimmed text, and the trimmed rest.
 internal fn split_word(text: Str) -> (Str, Str) {
+  claim result.0 == format.cut(text).0 and result.1 == format.cut(text).1
+
   at = text.find_in(blanks) else return (text, "")
   (text[..at], text[at..].trim_start())
 }

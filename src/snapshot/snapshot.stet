@@ -2,7 +2,8 @@
 pub module
 
 import ./fields
-import ./page_table { Entry, PageTable }
+import ./format { Named }
+import ./page_table { Entry, Page, PageTable, covers, entry_for }
 import ./permissions
 import ./problem { Invalid, Problem }
 import ./region { Region }
@@ -13,6 +14,24 @@ pub data Snapshot {
   regions: List<Region>,  // in order of address, with one that encloses another before it
   guest: PageTable,       // from guest-virtual pages to guest-physical ones
   host: PageTable,        // from guest-physical pages to host-physical ones
+}
+
+pub spec fn named(region: Region) -> Named {
+  Named { name: region.name, first: region.first, last: region.last }
+}
+
+// The snapshot has just the regions and entries that these lines give.
+pub spec fn is_given_by(snapshot: Snapshot, lines: [[u8]]) -> Bool {
+  is_permutation(snapshot.regions.map(region => named(region)), format.regions(lines))
+    and is_permutation(snapshot.guest.entries, format.guest_entries(lines))
+    and is_permutation(snapshot.host.entries, format.host_entries(lines))
+}
+
+pub spec fn are_by_address(regions: [Region]) -> Bool {
+  every at in 1..regions.size {
+    (before, after) = (regions[at - 1], regions[at])
+    before.first < after.first or before.first == after.first and before.last >= after.last
+  }
 }
 
 type EntryLine { line_number: Int, entry: Entry }
@@ -26,16 +45,34 @@ pub type Parser {
   regions: List<Region> = [],
   guest: List<EntryLine> = [],
   host: List<EntryLine> = [],
+  pub readonly accepted: ProofOnly<List<List<u8>>> = proof_only([]),  // the lines so far
 }
+  // The parser holds just what the lines that it has accepted give.
+  claim format.are_in_order(@accepted)
+  claim (@section is :header) == (@accepted.size == 0)
+  claim (@section is :ended) == format.has_ended(@accepted)
+  claim @regions.map(region => named(region)) == format.regions(@accepted)
+  claim @guest.map(line => line.entry) == format.guest_entries(@accepted)
+  claim @host.map(line => line.entry) == format.host_entries(@accepted)
 
 pub fn Parser.new() -> Parser { Parser {} }
 
 pub fn Parser.add_line(edit self, line: [u8]) fails Invalid {
+  claim succeeds == format.may_follow(old @accepted, line)
+  claim @accepted == if succeeds { old @accepted + [line] } else { old @accepted }
+
   @line_number += 1
-  @read_line(line.trim()) catch problem { fail Invalid { line_number: @line_number, problem } }
+  @read_line(line) catch problem { fail Invalid { line_number: @line_number, problem } }
 }
 
 pub fn Parser.finish(take self) -> Snapshot fails Invalid {
+  claim succeeds == format.is_snapshot(old @accepted)
+  claim if succeeds {
+    is_given_by(result, old @accepted) and are_by_address(result.regions)
+  }
+
+  claim never panics
+
   match @section {
     :header => fail Invalid { line_number: 1, problem: :not_a_snapshot }
     :records => fail Invalid { line_number: @line_number, problem: :cut_short }
@@ -48,32 +85,52 @@ pub fn Parser.finish(take self) -> Snapshot fails Invalid {
 }
 
 pub fn parse(text: Str) -> Snapshot fails Invalid {
+  claim succeeds == format.is_snapshot(text.lines())
+  claim if succeeds { is_given_by(result, text.lines()) }
+
   var parser = Parser.new()
-  for line in text.lines() { parser.add_line(line) }
+  lines = text.lines()
+  for at, line in lines {
+    invariant parser.accepted == lines[..at]
+
+    parser.add_line(line)
+  }
+
   parser.finish()
 }
 
 fn Parser.read_line(edit self, line: [u8]) {
+  claim succeeds == format.may_follow(old @accepted, line)
+  claim @accepted == if succeeds { old @accepted + [line] } else { old @accepted }
+  claim never panics
+
+  text = line.trim()
   if @section is :header {
-    if line != header.bytes { fail Problem.not_a_snapshot }
+    if text != header.bytes { fail Problem.not_a_snapshot }
     @section = :records
-    return
+  } else if not text.is_empty() and not text.starts_with("#") {
+    if @section is :ended { fail Problem.after_end }
+    match fields.split_word(text.utf8() else fail Problem.not_utf8) {
+      ("region", rest) => @regions.push(parse_region(rest))
+      ("guest", rest) =>
+        @guest.push(EntryLine { line_number: @line_number, entry: parse_entry(rest) })
+      ("host", rest) =>
+        @host.push(EntryLine { line_number: @line_number, entry: parse_entry(rest) })
+      ("end", "") => @section = :ended
+      else => fail Problem.unknown_record
+    }
   }
 
-  if line.is_empty() or line.starts_with("#") { return }
-  if @section is :ended { fail Problem.after_end }
-
-  match fields.split_word(line.utf8() else fail Problem.not_utf8) {
-    ("region", rest) => @regions.push(parse_region(rest))
-    ("guest", rest) =>
-      @guest.push(EntryLine { line_number: @line_number, entry: parse_entry(rest) })
-    ("host", rest) => @host.push(EntryLine { line_number: @line_number, entry: parse_entry(rest) })
-    ("end", "") => @section = :ended
-    else => fail Problem.unknown_record
-  }
+  @accepted = proof_only(@accepted + [line])
 }
 
 fn parse_region(text: Str) -> Region {
+  claim if format.region_in(text) is some(given) {
+    succeeds and named(result) == given
+  } else {
+    fails
+  }
+
   (address, after_address) = fields.split_word(text)
   (size, name) = fields.split_word(after_address)
   if name.is_empty() { fail Problem.bad_region }
@@ -82,6 +139,8 @@ fn parse_region(text: Str) -> Region {
 }
 
 fn parse_entry(text: Str) -> Entry {
+  claim if format.entry_in(text) is some(given) { succeeds and result == given } else { fails }
+
   [address, target, size, letters] = text.words().list() else fail Problem.bad_entry
   (first, end) = fields.page_range(address, size)
   (frame, _) = fields.page_range(target, size)
@@ -90,9 +149,27 @@ fn parse_entry(text: Str) -> Entry {
 }
 
 fn build_table(lines: [EntryLine]) -> PageTable {
+  claim fails == page_table.maps_a_page_twice(lines.map(line => line.entry))
+  claim if succeeds {
+    is_permutation(result.entries, lines.map(line => line.entry))
+  }
+
   PageTable(lines.map(line => line.entry)) catch overlap {
     culprit = lines.last_where(line => line.entry.first <= overlap.page < line.entry.end)
       else panic("a page that's mapped twice has an entry")
     fail Invalid { line_number: culprit.line_number, problem: :mapped_twice }
   }
+}
+
+// A lookup finds an entry for a page exactly when a line of that stage maps the page by that entry.
+pub proof fn lookups_follow_the_lines(snapshot: Snapshot, lines: [[u8]], page: Page, entry: Entry) {
+  require is_given_by(snapshot, lines)
+  claim (entry_for(snapshot.guest, page) == entry)
+    == (covers(entry, page) and lines.any(line => format.meaning(line) == :guest(entry)))
+  claim (entry_for(snapshot.host, page) == entry)
+    == (covers(entry, page) and lines.any(line => format.meaning(line) == :host(entry)))
+
+  format.entries_come_from_lines(lines, entry)
+  page_table.finds_what_it_was_given(snapshot.guest, format.guest_entries(lines), page, entry)
+  page_table.finds_what_it_was_given(snapshot.host, format.host_entries(lines), page, entry)
 }
