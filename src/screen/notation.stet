@@ -1,21 +1,48 @@
 // How sizes are written.
 import snapshot/page_table { Page, page_bytes }
 import snapshot/region { Region }
+import snapshot/words
+import ./reading { is_size }
 
 // Uses the largest unit that divides the size, so that it's never rounded.
 fn size_text(bytes: i128) -> Text {
+  claim if 0 <= bytes <= 1 << 64 { is_size(result, bytes) }
+
   var amount = bytes, unit = 'B'
   for larger in "KMGT".chars {
+    invariant match unit {
+      'B' => _rest == "KMGT" and amount == bytes
+      'K' => _rest == "MGT" and amount * (1 << 10) == bytes
+      'M' => _rest == "GT" and amount * (1 << 20) == bytes
+      'G' => _rest == "T" and amount * (1 << 30) == bytes
+      else => unit == 'T' and _rest == "" and amount * (1 << 40) == bytes
+    }
+
     if amount == 0 or amount % 1024 != 0 { break }
     (amount, unit) = (amount / 1024, larger)
   }
 
+  proof size_reads_back(amount, u8(Int(unit)))
   "{amount}{unit}"
 }
 
-internal fn pages_size(pages: Page) -> Text { size_text(i128(pages) * page_bytes) }
+proof fn size_reads_back(amount: Int, unit: u8) {
+  claim if 0 <= amount < 1 << 64 and unit is 'B' | 'K' | 'M' | 'G' | 'T' {
+    is_size(decimal(amount) + [unit], amount * (words.unit_bytes(unit) else 1))
+  }
+}
 
-internal fn region_size(region: Region) -> Text { size_text(i128(region.last) - region.first + 1) }
+internal fn pages_size(pages: Page) -> Text {
+  claim is_size(result, pages * 4096)
+
+  size_text(i128(pages) * page_bytes)
+}
+
+internal fn region_size(region: Region) -> Text {
+  claim is_size(result, region.last - region.first + 1)
+
+  size_text(i128(region.last) - region.first + 1)
+}
 
 test size_text {
   0                       => "0B"

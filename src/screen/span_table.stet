@@ -3,6 +3,7 @@
 import snapshot/page_table { Page, page_bytes }
 import translation/span { Span }
 import ./notation
+import ./reading
 
 const gap = "  "
 const virtual_title = "Guest virtual"
@@ -59,6 +60,10 @@ internal fn Layout.stacked(self, span: Span) -> List<Text> {
 type Cells { virtual: Text, size: Text, guest: Text, host: Text, permissions: Text }
 
 fn Layout.cells(self, span: Span) -> Cells {
+  claim reading.are_cells_of(
+    span, result.virtual, result.size, result.guest, result.host, result.permissions,
+  )
+
   (guest, host, permissions) = match span.backing {
     :run(guest_frame, host_frame, allowed) => (
       range_text(guest_frame, span, @guest_digits),
@@ -89,5 +94,7 @@ fn first_address(page: Page) -> u64 { u64(i128(page) * page_bytes) }
 fn last_address(frame: Page, span: Span) -> u64 { u64(i128(frame + span.pages()) * page_bytes - 1) }
 
 fn range_text(frame: Page, span: Span, digits: Int) -> Text {
+  claim reading.is_range(result, frame, span)
+
   "{first_address(frame).hex(digits)}-{last_address(frame, span).hex(digits)}"
 }

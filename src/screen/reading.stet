@@ -1,0 +1,42 @@
+// What the text on the screen tells a reader. Only claims use this, and it calls none of the code
+// that it judges.
+import snapshot/words
+import translation/span { Span }
+
+internal spec fn is_address(word: [u8], address: Int) -> Bool { words.number(word, 16) == address }
+
+// A size is exact, and is written as in a snapshot, or with a B for bytes.
+internal spec fn is_size(word: [u8], bytes: Int) -> Bool {
+  if word.last() == 'B' {
+    words.number(word[..word.size - 1], 10) == bytes
+  } else {
+    words.size(word) == bytes
+  }
+}
+
+// The first and last bytes of the span's pages, if they're placed at `frame`.
+internal spec fn is_range(word: [u8], frame: Int, span: Span) -> Bool {
+  word.cut('-') is (first, some(last))
+    and is_address(first, frame * 4096)
+    and is_address(last, (frame + span.end - span.first) * 4096 - 1)
+}
+
+internal spec fn are_cells_of(
+  span: Span,
+  virtual: [u8],
+  size: [u8],
+  guest: [u8],
+  host: [u8],
+  permissions: [u8],
+) -> Bool {
+  is_address(virtual, span.first * 4096)
+    and is_size(size, (span.end - span.first) * 4096)
+    and match span.backing {
+      :run(guest_frame, host_frame, allowed) => is_range(guest, guest_frame, span)
+        and is_range(host, host_frame, span)
+        and words.permissions(permissions) == allowed
+      :host_hole(guest_frame) =>
+        is_range(guest, guest_frame, span) and host == "not backed" and permissions == "hole"
+      :guest_hole => guest == "not mapped" and host == "-" and permissions == "hole"
+    }
+}
