@@ -1,9 +1,12 @@
 // Writes runs and holes as the rows of a table. Half of an address would mislead, so a terminal
 // that's too narrow for the table gets each span on several lines.
 import snapshot/page_table { Page, page_bytes }
+import snapshot/words
 import translation/span { Span }
 import ./notation
 import ./reading
+
+part proofs/span_table
 
 const gap = "  "
 const virtual_title = "Guest virtual"
@@ -44,12 +47,19 @@ internal fn Layout.heading(self) -> Text {
 }
 
 internal fn Layout.row(self, span: Span) -> Text {
+  claim reading.is_row_of(span, result)
+
   cells = @cells(span)
+  proof words_of_cells(cells, span)
   @join(cells.virtual, cells.size, cells.guest, cells.host, cells.permissions)
 }
 
 internal fn Layout.stacked(self, span: Span) -> List<Text> {
+  claim reading.are_lines_of(span, result)
+
   cells = @cells(span)
+  proof words_of_cells(cells, span)
+  proof joining_keeps_words([cells.virtual, cells.size, cells.permissions])
   [
     [cells.virtual, cells.size, cells.permissions].join(gap),
     "{gap}guest {cells.guest}",
@@ -79,13 +89,27 @@ fn Layout.cells(self, span: Span) -> Cells {
 }
 
 fn Layout.join(self, virtual: Str, size: Str, guest: Str, host: Str, permissions: Str) -> Text {
-  [
+  claim result.word_list()
+    == virtual.word_list()
+      + size.word_list()
+      + guest.word_list()
+      + host.word_list()
+      + permissions.word_list()
+
+  padded = [
     virtual.pad_end(virtual_digits),
     size.pad_start(@size_width),
     guest.pad_end(2 * @guest_digits + 1),
     host.pad_end(2 * @host_digits + 1),
     permissions.pad_end(permissions_title.size),
-  ].join(gap)
+  ]
+  proof padding_keeps_words(virtual, virtual_digits)
+  proof padding_keeps_words(size, @size_width)
+  proof padding_keeps_words(guest, 2 * @guest_digits + 1)
+  proof padding_keeps_words(host, 2 * @host_digits + 1)
+  proof padding_keeps_words(permissions, permissions_title.size)
+  proof joining_keeps_words(padded)
+  padded.join(gap)
 }
 
 fn first_address(page: Page) -> u64 { u64(i128(page) * page_bytes) }
