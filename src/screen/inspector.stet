@@ -1,7 +1,9 @@
 // The region that's open, and the filter on it. This knows nothing about drawing or keys.
 import snapshot { Snapshot }
 import translation
+import snapshot/region { Region }
 import translation/filter { Filter }
+import translation/rules { describes, host_frame_for }
 import translation/span { Span }
 import ./span_table { Layout }
 
@@ -23,6 +25,16 @@ internal type Inspector {
 }
   // The rows are the spans that the filter keeps, all of them, unchanged and in order.
   claim @rows == @spans.filter(span => @filter.keeps(span))
+  // Whatever the filter, every span is counted, as a run or as a hole.
+  claim @totals.runs == @spans.count(span => span.backing is :run(_, _, _))
+  claim @totals.runs + @totals.holes == @spans.size
+
+// The totals count the region's pages, and those of them that both stages map, by the tables alone.
+internal spec fn counts_pages(totals: Totals, snapshot: Snapshot, region: Region) -> Bool {
+  pages = range_list(region.first / 4096, region.last / 4096 + 1)
+  totals.pages == pages.size
+    and totals.mapped_pages == pages.count(page => host_frame_for(snapshot, page) is not none)
+}
 
 internal fn Inspector.new(
   snapshot: Snapshot,
@@ -32,8 +44,10 @@ internal fn Inspector.new(
   require region_index < snapshot.regions.size
   claim result.region_index == region_index and result.filter == filter
   claim result.spans == translation.spans_of(snapshot, snapshot.regions[region_index])
+  claim counts_pages(result.totals, snapshot, snapshot.regions[region_index])
 
   spans = translation.spans_of(snapshot, snapshot.regions[region_index])
+  proof spans_add_up(spans, snapshot)
   rows = spans.filter(span => filter.keeps(span))
   Inspector {
     region_index,
@@ -48,6 +62,7 @@ internal fn Inspector.new(
 // The selection stays on its span, or goes to the next one that's still shown, or else the last.
 internal fn Inspector.set_filter(edit self, filter: Filter) {
   claim @filter == filter and @spans == old @spans and @region_index == old @region_index
+  claim @totals == old @totals
 
   anchor = @rows.get(@selected)?.first
   @filter = filter
@@ -75,5 +90,26 @@ fn totals_of(spans: [Span]) -> Totals {
     holes: spans.size - runs,
     mapped_pages: spans.sum(span => if span.backing is :run(_, _, _) { span.pages() } else { 0 }),
     pages: spans.sum(span => span.pages()),
+  }
+}
+
+proof fn spans_add_up(spans: [Span], snapshot: Snapshot) {
+  require every at in 1..spans.size { spans[at].first == spans[at - 1].end }
+  require every span in spans {
+    every page in span.first..span.end { describes(span, snapshot, page) }
+  }
+
+  claim if spans.last() is some(last) {
+    spans.sum(span => span.pages()) == last.end - spans[0].first
+      and spans.sum(span => if span.backing is :run(_, _, _) { span.pages() } else { 0 })
+        == range_list(spans[0].first, last.end)
+          .count(page => host_frame_for(snapshot, page) is not none)
+  }
+
+  if spans.last() is some(last) {
+    spans_add_up(spans[..spans.size - 1], snapshot)
+    range_list_join(spans[0].first, last.first, last.end)
+    prove range_list(last.first, last.end).count(page => host_frame_for(snapshot, page) is not none)
+      == if last.backing is :run(_, _, _) { last.pages() } else { 0 }
   }
 }

@@ -25,6 +25,10 @@ pub fn spans_of(snapshot: Snapshot, region: Region) -> List<Span> {
     result[at].first == result[at - 1].end and not could_merge(snapshot, result[at].first)
   }
 
+  claim result.size > 0
+    and result[0].first == region.first / 4096
+    and result[result.size - 1].end == region.last / 4096 + 1
+
   claim never panics
   claim terminates
 
@@ -33,7 +37,7 @@ pub fn spans_of(snapshot: Snapshot, region: Region) -> List<Span> {
   while page < end {
     invariant page_of(region.first) <= page <= end
     invariant if spans.last() is some(last) {
-      last.end == page
+      spans[0].first == page_of(region.first) and last.end == page
     } else {
       page == page_of(region.first)
     }
