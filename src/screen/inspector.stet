@@ -36,6 +36,13 @@ internal spec fn counts_pages(totals: Totals, snapshot: Snapshot, region: Region
     and totals.mapped_pages == pages.count(page => host_frame_for(snapshot, page) is not none)
 }
 
+// The spans and totals are those of the region that the inspector names.
+internal spec fn is_true_to(inspector: Inspector, snapshot: Snapshot) -> Bool {
+  snapshot.regions.get(inspector.region_index) is some(region)
+    and inspector.spans == translation.spans_of(snapshot, region)
+    and counts_pages(inspector.totals, snapshot, region)
+}
+
 internal fn Inspector.new(
   snapshot: Snapshot,
   region_index: Size,
@@ -80,6 +87,15 @@ internal fn Inspector.neighbor(self, snapshot: Snapshot, direction: Direction) -
 }
 
 internal fn Inspector.jump(edit self, snapshot: Snapshot, direction: Direction) {
+  claim if is_true_to(old self, snapshot) { is_true_to(self, snapshot) }
+  claim @filter == old @filter
+  claim if old @region_index < snapshot.regions.size {
+    @region_index == match direction {
+      :previous => max(old @region_index - 1, 0)
+      :next => min(old @region_index + 1, snapshot.regions.size - 1)
+    }
+  }
+
   if @neighbor(snapshot, direction) is some(index) { self = Inspector(snapshot, index, @filter) }
 }
 

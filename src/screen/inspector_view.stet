@@ -6,7 +6,7 @@ import snapshot/permissions { Access }
 import snapshot/region { Region }
 import translation/filter { Filter }
 import translation/span { Backing }
-import ./inspector { Direction, Inspector, Totals }
+import ./inspector { Direction, Inspector, Totals, is_true_to }
 import ./key_help
 import ./notation
 import ./span_table { stacked_lines }
@@ -26,6 +26,8 @@ table adjective(access: Access) -> Str {
 }
 
 internal fn show(snapshot: Snapshot, edit inspector: Inspector) {
+  claim if is_true_to(old inspector, snapshot) { is_true_to(inspector, snapshot) }
+
   region = snapshot.regions[inspector.region_index]
   ui.panel(region.name, height: :fill, () => {
     summary(region, inspector.totals)

@@ -5,11 +5,13 @@ import snapshot { Snapshot }
 import extra/term_ui as ui
 import ./finder { Finder }
 import ./finder_view
-import ./inspector { Inspector }
+import ./inspector { Inspector, is_true_to }
 import ./inspector_view
 
 // The finder is kept while a region is open, so that the user comes back to the same search.
 pub type Picker { snapshot: Snapshot, finder: Finder, inspector: Inspector? = none }
+  // Whatever keys were pressed, the rows and totals belong to the region that's named above them.
+  claim if @inspector is some(open) { is_true_to(open, @snapshot) }
 
 pub fn Picker.new(take snapshot: Snapshot) -> Picker {
   Picker { finder: Finder(snapshot.regions), snapshot }
