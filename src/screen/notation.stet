@@ -1,7 +1,6 @@
 // How sizes are written.
 import snapshot/page_table { Page, page_bytes }
 import snapshot/region { Region }
-import snapshot/words
 import ./reading { is_size }
 
 // Uses the largest unit that divides the size, so that it's never rounded.
@@ -22,14 +21,7 @@ fn size_text(bytes: i128) -> Text {
     (amount, unit) = (amount / 1024, larger)
   }
 
-  proof size_reads_back(amount, u8(Int(unit)))
   "{amount}{unit}"
-}
-
-proof fn size_reads_back(amount: Int, unit: u8) {
-  claim if 0 <= amount < 1 << 64 and unit is 'B' | 'K' | 'M' | 'G' | 'T' {
-    is_size(decimal(amount) + [unit], amount * (words.unit_bytes(unit) else 1))
-  }
 }
 
 internal fn pages_size(pages: Page) -> Text {

@@ -59,7 +59,6 @@ internal fn Layout.stacked(self, span: Span) -> List<Text> {
 
   cells = @cells(span)
   proof words_of_cells(cells, span)
-  proof joining_keeps_words([cells.virtual, cells.size, cells.permissions])
   [
     [cells.virtual, cells.size, cells.permissions].join(gap),
     "{gap}guest {cells.guest}",

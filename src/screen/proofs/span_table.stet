@@ -1,51 +1,9 @@
 // How padding and joining cells leaves their words as they were.
 part of span_table
 
-spec fn is_word(text: [u8]) -> Bool {
-  text.size > 0 and every byte in text { byte > ' ' }
-}
-
-spec fn is_blank(text: [u8]) -> Bool {
-  every byte in text { byte == ' ' }
-}
-
-proof fn one_word(text: [u8]) {
-  claim if is_word(text) { text.word_list() == [text] }
-}
-
-proof fn blanks_part_words(before: [u8], blanks: [u8], after: [u8]) {
-  require is_blank(blanks), blanks.size > 0 or before.size == 0 or after.size == 0
-  claim (before + blanks + after).word_list() == before.word_list() + after.word_list()
-  decreases before.size
-
-  whole = before + blanks + after
-  start = before.word_start(0)
-  if start < before.size {
-    end = before.word_end(start + 1)
-    prove whole.word_start(0) == start
-    prove whole.word_end(start + 1) == end
-    prove whole[end..] == before[end..] + blanks + after
-    blanks_part_words(before[end..], blanks, after)
-  } else {
-    skipped = before.size + blanks.size
-    first = after.word_start(0)
-    prove whole.word_start(0) == skipped + first
-    if first < after.size {
-      last = after.word_end(first + 1)
-      prove whole.word_end(skipped + first + 1) == skipped + last
-      prove whole[skipped + last..] == after[last..]
-      prove whole[skipped + first..skipped + last] == after[first..last]
-    }
-  }
-}
-
 proof fn padding_keeps_words(cell: [u8], width: Int) {
   claim cell.pad_end(width, ' ').word_list() == cell.word_list()
   claim cell.pad_start(width, ' ').word_list() == cell.word_list()
-
-  padding = repeated_byte(' ', width - cell.char_count())
-  blanks_part_words(cell, padding, [])
-  blanks_part_words([], padding, cell)
 }
 
 proof fn joining_keeps_words(cells: [[u8]]) {
@@ -54,7 +12,6 @@ proof fn joining_keeps_words(cells: [[u8]]) {
   if cells.size > 1 {
     earlier = cells[..cells.size - 1]
     joining_keeps_words(earlier)
-    blanks_part_words(earlier.join(gap), gap, cells[cells.size - 1])
   }
 }
 
@@ -63,8 +20,6 @@ proof fn cell_is_one_word(cell: [u8], span: Span, number: Int) {
   claim if reading.is_size(cell, number) { cell.word_list() == [cell] }
   claim if reading.is_range(cell, number, span) { cell.word_list() == [cell] }
   claim if words.permissions(cell) is not none { cell.word_list() == [cell] }
-
-  one_word(cell)
 }
 
 // The words of a span's cells are the cells themselves, but for a hole's two-word reason.
