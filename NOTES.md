@@ -12,9 +12,12 @@
 4. A page that either stage leaves unmapped is listed as a hole, and never joins a run.
 5. No two neighboring runs could be merged.
 6. A filter only hides rows. It never changes one, or hides a run that I asked for.
-7. A snapshot that's cut short, malformed or maps a page twice is refused, so I never see a guess.
+7. A snapshot that's cut short, malformed or maps a page twice is refused, so I never see a guess. Any other is accepted, and has just the regions and entries that its lines give.
+8. The totals count the whole region's runs, holes and pages exactly.
+9. Scrolling can bring every row onto the screen, or else the screen says that it has no room.
 
 ## Other rules
+- A snapshot's lines end in LF or CR LF, and the file may begin with a byte-order mark. White space around a line is ignored, and an entry's fields may have any ASCII white space between them, including a form feed or a lone CR.
 - Holes merge as runs do. Pages that the host doesn't back are one hole only while their guest-physical frames are consecutive.
 - A page that both stages map is in a run even if they have no permission in common. It shows `---`.
 - A region that begins or ends inside a page shows that whole page.

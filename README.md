@@ -30,7 +30,7 @@ A hole is `not mapped` if the guest's table lacks it, and `not backed` if the ho
 | Both | ↑ ↓, Page Up, Page Down | Move the selection |
 
 ## The snapshot format
-A snapshot is UTF-8 text. Its first line is `guest-snapshot 1`, and its last record is `end`. Between them are these records, one to a line, in any order. Blank lines, and lines that begin with `#`, are ignored.
+A snapshot is UTF-8 text. Its first line is `guest-snapshot 1`, and its last record is `end`. Between them are these records, one to a line, in any order, with spaces or tabs between their fields. Blank lines, and lines that begin with `#`, are ignored.
 
 | Record | What it says |
 |-|-|
@@ -45,14 +45,32 @@ An entry's addresses and size are multiples of 4K, so it can stand for a page, a
 Time and memory go by the entries and rows, and not by a region's size. On one test machine, a snapshot of 16 GiB in scattered 4K pages (8 million entries and 200,000 regions) loaded in 3 s. A region that had all of them opened in 5 s, and the program used 750 MB.
 
 ## What's proved
-For any two page tables and any region:
+**From a file's lines to the tables.** For any lines:
+- They're accepted exactly when they follow the format above, have an `end`, and map no page twice in one table.
+- The snapshot then has just the regions and entries that the lines give, with the same names, addresses, sizes and permissions, and each entry is in its own stage's table. Looking up a page finds an entry exactly when a line maps it by that entry.
+- The regions are in order of address, with the larger first where two begin together.
+- Reading a line and building the tables don't panic.
+
+**From the tables to runs and holes.** For any two page tables and any region:
 - Each page that the region touches is in exactly one run or hole, and no other page is in any.
 - Every page of a run has the guest and host frames that the tables give it, and just the permissions that both stages allow.
 - A page is in a hole exactly when a stage doesn't map it, and the hole says which stage.
 - The runs and holes are in order of address, and no two neighbors could be merged.
 - Working them out always ends, and doesn't panic, though it could run out of memory.
 
-A page table that's accepted has all the entries that it was given, and maps no page twice. A filter keeps exactly the runs that meet it, unchanged and in order, and keeps holes only when it's clear.
+**From runs and holes to text.**
+- A row's text has its exact address, size, guest range, host range and permissions, in that order, or says which stage leaves the hole. The three-line form has the same. No size is rounded.
+- The totals are the numbers of runs and of holes, of the pages that the region touches, and of those that both stages map. A filter doesn't change them.
+- A filter keeps exactly the runs that meet it, unchanged and in order, and keeps holes only when it's clear.
+- A jump goes to the next region in that direction, stops at either end, and keeps the filter. Whatever keys are pressed, the runs, holes and totals that the picker holds are those of the open region.
+
+The claims are written against src/snapshot/format.stet, src/snapshot/words.stet, src/translation/rules.stet and src/screen/reading.stet. That those say what this page does is for a reader to judge.
 
 ## What's only tested
-Reading the file, and refusing a bad one. The search, the keys and the order of neighbors. Writing frames, permissions and totals as the text on the screen.
+The proofs begin at lines, and end at each row's text and the totals' numbers. Tests cover the rest.
+- **Before the proofs:** splitting the file into lines, also on a failing disk. The reason and the line number in a refusal, and the order of regions that have the same range.
+- **After them:** putting the text on the screen. Generated regions go from their records to the screen, with addresses up to the top of memory, every permission and both kinds of hole, in both forms. Those tests check the rows, the lines with the totals, and that scrolling up or down, by a row or a page, shows every row of a long region whole.
+- **Beside them:** the search, what each key does, the exit codes, and lining up the columns.
+
+## What's checked at run time
+The screen's code isn't proved free of panics. An index or an address that's out of range there would panic, and wouldn't be drawn as a wrong number.
