@@ -185,3 +185,9 @@ test "whatever is pressed, the rows belong to the region that's named" (
     }
   }
 }
+
+test "a terminal with no line left for the list says that it's too short" {
+  (keys, height) = each(("", 6), ("drv\r", 8), ("drv\rw", 9))
+  var driver = Driver(sample, 80, height)
+  expect driver.press(keys).text().contains("The terminal is too short.")
+}
