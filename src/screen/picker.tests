@@ -191,3 +191,28 @@ test "a terminal with no line left for the list says that it's too short" {
   var driver = Driver(sample, 80, height)
   expect driver.press(keys).text().contains("The terminal is too short.")
 }
+
+test "at any height, each screen has all of what's selected, or else says that it's too short" {
+  (keys, expected, lines_needed) = each(
+    ("", ["nginx heap", "000055d0c1a00000", "132K"][..], (7, 7)),
+    (down.repeat(3), ["e1000e driver", "ffffffffc0100000", "32K"][..], (7, 7)),
+    ("zzz", ["No region's name matches."][..], (6, 6)),
+    ("drv\r", ["ffffffffc0100000 12K", "06000000-06002fff", "146000000-146002fff"][..], (10, 11)),
+    ("drv\r{end}", ["ffffffffc0107000 4K", "0c100000-0c100fff", "not backed"][..], (10, 11)),
+    ("drv\rw", ["ffffffffc0104000 4K", "061ff000-061fffff", "1461ff000-1461fffff"][..], (11, 12)),
+    ("drv\rwx", ["No run has these permissions."][..], (10, 10)),
+  )
+  (columns, min_height) = each((80, lines_needed.0), (50, lines_needed.1))
+  height = each(1..=14)
+  var driver = drive(columns: columns)
+  _ = driver.press(keys)
+  driver.session.resize((columns, height))
+  shown = lines(driver.press("")).join("\n")
+  expect shown.contains("The terminal is too short.") == (height < min_height)
+  if height >= min_height { expect expected.all(words => shown.contains(words)) }
+
+  // Nothing is lost when there's room again.
+  driver.session.resize((columns, min_height))
+  restored = lines(driver.press("")).join("\n")
+  expect expected.all(words => restored.contains(words))
+}
