@@ -24,5 +24,6 @@
 - Regions that begin at the same address are ordered with the larger first, and then as in the file. Jumping stops at the first and last regions, and ignores the search.
 - A search ignores case unless it has a capital letter. An empty one lists every region by address.
 - A filter hides the holes. It lasts through a jump, and is cleared by going back to the search. The totals above it are always for the whole region.
-- If the table is too wide for the terminal, each run or hole takes three lines. Any address fits in 44 columns, and a line that doesn't fit ends in `…`. If there's no room for all of a row's lines, the screen says that the terminal is too short.
+- If the table is too wide for the terminal, each run or hole takes three lines. Any address fits in 44 columns, and a line that doesn't fit ends in `…`.
+- If there's no room for all of a row's lines, either screen says that the terminal is too short. Enter, Esc, typing, jumping and filtering still work then, but the selection doesn't move.
 - The exit code is 0 after quitting, 130 after Ctrl-C, 2 for a wrong command line, and 1 if the snapshot or the terminal can't be used. A refused snapshot's message has the line's number.

@@ -6,6 +6,7 @@ import snapshot/region { Region }
 import ./finder { Finder }
 import ./key_help
 import ./notation
+import ./room
 
 const matched_style = Style { color: :yellow, bold: true }
 
@@ -21,13 +22,7 @@ internal fn show(regions: [Region], edit finder: Finder) -> Size? {
   ui.panel("Find a region", height: :fill, () => {
     is_entered = query_line(regions, edit finder)
     ui.separator()
-    if regions.is_empty() {
-      ui.text("This snapshot has no regions.")
-    } else if finder.matches.is_empty() {
-      ui.text("No region's name matches.")
-    } else {
-      match_list(regions, edit finder)
-    }
+    ui.with_size((_, lines) => match_list(regions, edit finder, lines))
   })
 
   if ui.is_pressed(:escape) {
@@ -56,7 +51,13 @@ fn query_line(regions: [Region], edit finder: Finder) -> Bool {
   is_entered
 }
 
-fn match_list(regions: [Region], edit finder: Finder) {
+fn match_list(regions: [Region], edit finder: Finder, lines: Size) {
+  // The table needs a line for its heading too.
+  lines_needed = if finder.matches.is_empty() { 1 } else { 2 }
+  if lines < lines_needed { return room.say_too_short(lines) }
+  if regions.is_empty() { return ui.text("This snapshot has no regions.") }
+  if finder.matches.is_empty() { return ui.text("No region's name matches.") }
+
   query = fuzzy.query(finder.query)
   count = finder.matches.size
   finder.selected = ui.table_list(

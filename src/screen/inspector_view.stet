@@ -9,6 +9,7 @@ import translation/span { Backing }
 import ./inspector { Direction, Inspector, Totals, is_true_to }
 import ./key_help
 import ./notation
+import ./room
 import ./span_table { stacked_lines }
 
 const scrollbar_columns = 1
@@ -92,13 +93,13 @@ fn neighbor_label(snapshot: Snapshot, inspector: Inspector, direction: Direction
 }
 
 fn span_list(edit inspector: Inspector, columns: Size, lines: Size) {
-  if inspector.rows.is_empty() { return ui.text("No run has these permissions.") }
   heading = inspector.layout.heading()
   is_wide = heading.size + scrollbar_columns <= columns
 
   // The list scrolls by whole items, so nothing could bring the rest of a row into view.
-  lines_needed = if is_wide { 2 } else { stacked_lines }
-  if lines < lines_needed { return ui.label("The terminal is too short.") }
+  lines_needed = if inspector.rows.is_empty() { 1 } else if is_wide { 2 } else { stacked_lines }
+  if lines < lines_needed { return room.say_too_short(lines) }
+  if inspector.rows.is_empty() { return ui.text("No run has these permissions.") }
 
   if is_wide { ui.label(heading, style: Style { bold: true }) }
   inspector.selected = ui.list("spans", inspector.rows.size, inspector.selected, index => {
