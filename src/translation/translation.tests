@@ -74,6 +74,19 @@ test "a region can be the whole address space" {
     == [hole(0, top, :guest_hole), run(top, page_count, 0, top, "rwx")]
 }
 
+// A guest maps its huge zero page wherever memory has been read but never written.
+test "memory that the guest maps many times, and the host a page at a time, opens quickly" {
+  count = 20_000
+  var entries = List<Text>()
+  for at in 0..count {
+    entries.push("guest 0x{(at * count).hex(1)}000 0x0 {count * 4}K r--")
+    entries.push("host 0x{at.hex(1)}000 0x{(at + 9).hex(1)}000 4K {["rwx", "r-x"][at % 2]}")
+  }
+
+  expect translate("0x0 {count * count * 4}K", entries.map(entry => entry[..]))
+    == List.filled_by(count, at => run(at * count, (at + 1) * count, 0, 9, "r--"))
+}
+
 // Stages of eight pages, in which a page often goes on from the one before it.
 type Slot = unmapped | next | next_with(Letters) | jump(Frame, Letters)
 type Frame = Int where 0 <= it < 8
