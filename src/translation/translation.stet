@@ -1,6 +1,7 @@
 // Follows a region's pages through both stages, and merges them into runs and holes.
 pub module
 
+import cost
 import snapshot { Snapshot }
 import snapshot/page_table { Page, page_of }
 import snapshot/region { Region }
@@ -28,6 +29,9 @@ pub fn spans_of(snapshot: Snapshot, region: Region) -> List<Span> {
   claim result.size > 0
     and result[0].first == region.first / 4096
     and result[result.size - 1].end == region.last / 4096 + 1
+
+  // The work goes by the rows and the guest's entries, however often they map the same memory.
+  claim cost.steps() <= 1000 * (result.size + snapshot.guest.entries.size)
 
   claim never panics
   claim terminates
