@@ -15,6 +15,7 @@
 7. A snapshot that's cut short, malformed or maps a page twice is refused, so I never see a guess. Any other is accepted, and has just the regions and entries that its lines give.
 8. The totals count the whole region's runs, holes and pages exactly.
 9. Scrolling can bring every row onto the screen, or else the screen says that it has no room.
+10. The time to open a region goes by its rows and the guest's entries, however large it is and however often it maps the same memory.
 
 ## Other rules
 - A snapshot's lines end in LF or CR LF, and the file may begin with a byte-order mark. White space around a line is ignored, and an entry's fields may have any ASCII white space between them, including a form feed or a lone CR.

@@ -42,7 +42,7 @@ An address is `0x` and up to 64 bits in hexadecimal. A size is in bytes, as in `
 
 An entry's addresses and size are multiples of 4K, so it can stand for a page, a huge page or any consecutive pages. Neither table may map a page twice.
 
-Time and memory go by the entries and rows, and not by a region's size. On one test machine, a snapshot of 16 GiB in scattered 4K pages (8 million entries and 200,000 regions) loaded in 3 s. A region that had all of them opened in 5 s, and the program used 750 MB.
+Time and memory go by the entries and rows, and not by a region's size. On one test machine, a snapshot of 16 GiB in scattered 4K pages (8 million entries and 200,000 regions) loaded in 3 s. A region that had all of them opened in 5 s, and the program used 790 MB.
 
 ## What's proved
 **From a file's lines to the tables.** For any lines:
@@ -57,6 +57,7 @@ Time and memory go by the entries and rows, and not by a region's size. On one t
 - A page is in a hole exactly when a stage doesn't map it, and the hole says which stage.
 - The runs and holes are in order of address, and no two neighbors could be merged.
 - Working them out always ends, and doesn't panic, though it could run out of memory.
+- The steps that it takes are at most in proportion to the rows and the guest's entries, however large the region is and however often it maps the same memory.
 
 **From runs and holes to text.**
 - A row's text has its exact address, size, guest range, host range and permissions, in that order, or says which stage leaves the hole. The three-line form has the same. No size is rounded.

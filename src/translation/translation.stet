@@ -8,8 +8,8 @@ import snapshot/region { Region }
 import ./rules { could_merge, describes, includes, touches }
 import ./span { Span }
 
-// Returns the runs and holes of every page that the region touches, in order. The time goes by the
-// entries that it passes, and not by its pages, so a region can be as large as the address space.
+// Returns the runs and holes of every page that the region touches, in order. The time doesn't
+// go by its pages, so a region can be as large as the address space.
 pub fn spans_of(snapshot: Snapshot, region: Region) -> List<Span> {
   // Each of the region's pages is in exactly one span, and no other page is in any.
   claim every page: Int {
@@ -59,6 +59,9 @@ pub fn spans_of(snapshot: Snapshot, region: Region) -> List<Span> {
       spans[at].first == spans[at - 1].end and not could_merge(snapshot, spans[at].first)
     }
 
+    invariant page == page_of(region.first) or page == end or is_boundary(snapshot, page)
+    invariant cost.steps() <= 900 * (spans.size + entries_begun(snapshot, page))
+
     decreases end - page
 
     piece = piece_at(snapshot, page, end)
@@ -68,17 +71,20 @@ pub fn spans_of(snapshot: Snapshot, region: Region) -> List<Span> {
       spans.push(piece)
     }
 
+    proof entries_begin(snapshot, page, piece.end)
     page = piece.end
   }
 
   spans
 }
 
-// Returns the pages from `first` until `limit`, or until either stage reaches another entry or gap.
+// Returns the pages from `first` until `limit`, or until the guest's entry or the run or hole ends.
 fn piece_at(snapshot: Snapshot, first: Page, limit: Page) -> Span {
   require first < limit
   claim result.first == first and result.end <= limit
   claim every page in first..result.end { describes(result, snapshot, page) }
+  claim result.end == limit or is_boundary(snapshot, result.end)
+  claim cost.steps() <= 700
 
   guest = match snapshot.guest.look_up(first) {
     :mapped(entry) => entry
@@ -91,14 +97,13 @@ fn piece_at(snapshot: Snapshot, first: Page, limit: Page) -> Span {
 
   guest_frame = guest.frame + (first - guest.first)
   end = min(guest.end, limit)
-  match snapshot.host.look_up(guest_frame) {
+  match snapshot.host.look_up_stretch(guest_frame, guest.permissions) {
     :mapped(host) => {
       host_frame = host.frame + (guest_frame - host.first)
-      allowed = guest.permissions.intersection(host.permissions)
       Span {
         first,
         end: min(end, first + (host.end - guest_frame)),
-        backing: :run(guest_frame, host_frame, allowed),
+        backing: :run(guest_frame, host_frame, host.permissions),
       }
     }
     :unmapped_until(gap_end) => Span {
@@ -107,4 +112,20 @@ fn piece_at(snapshot: Snapshot, first: Page, limit: Page) -> Span {
       backing: :host_hole(guest_frame),
     }
   }
+}
+
+// A row or one of the guest's entries begins at this page.
+spec fn is_boundary(snapshot: Snapshot, page: Int) -> Bool {
+  not could_merge(snapshot, page) or snapshot.guest.entries.any(entry => entry.first == page)
+}
+
+spec fn entries_begun(snapshot: Snapshot, page: Int) -> Int {
+  snapshot.guest.entries.count(entry => entry.first < page)
+}
+
+// Passing a page counts the entries that begin there, which pays for a piece that adds no row.
+proof fn entries_begin(snapshot: Snapshot, page: Int, later: Int) {
+  require page < later
+  claim entries_begun(snapshot, later)
+    >= entries_begun(snapshot, page) + snapshot.guest.entries.count(entry => entry.first == page)
 }
