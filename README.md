@@ -30,7 +30,7 @@ A hole is `not mapped` if the guest's table lacks it, and `not backed` if the ho
 | Both | ↑ ↓, Page Up, Page Down | Move the selection |
 
 ## The snapshot format
-A snapshot is UTF-8 text. Its first line is `guest-snapshot 1`, and its last record is `end`. Between them are these records, one to a line, in any order, with spaces or tabs between their fields. Blank lines, and lines that begin with `#`, are ignored.
+A snapshot is UTF-8 text. Its first line is `guest-snapshot 1`, and its last record is `end`. Between them are these records, one to a line, in any order, with spaces or tabs between their fields. Blank lines, and lines that begin with `#`, are ignored. A line ends in LF or CR LF. A lone CR or a form feed doesn't end one, and counts as a space between an entry's fields.
 
 | Record | What it says |
 |-|-|
@@ -38,11 +38,11 @@ A snapshot is UTF-8 text. Its first line is `guest-snapshot 1`, and its last rec
 | `guest ADDRESS TARGET SIZE PERMISSIONS` | A leaf entry of the guest's page tables, from a guest-virtual address to a guest-physical one |
 | `host ADDRESS TARGET SIZE PERMISSIONS` | A leaf entry of the host's second-stage tables, from a guest-physical address to a host-physical one |
 
-An address is `0x` and up to 64 bits in hexadecimal. A size is in bytes, as in `4096`, `0x1000`, `4K`, `2M`, `1G` or `1T`. Permissions are three characters, as in `r-x`.
+An address is `0x` and up to 64 bits in hexadecimal. A size is in bytes, as in `4096`, `0x1000`, `4K`, `2M`, `1G` or `1T`. It can't be 0, or take a range past the top of memory. Permissions are three characters, as in `r-x`.
 
 An entry's addresses and size are multiples of 4K, so it can stand for a page, a huge page or any consecutive pages. Neither table may map a page twice.
 
-Time and memory go by the entries and rows, and not by a region's size. On one test machine, a snapshot of 16 GiB in scattered 4K pages (8 million entries and 200,000 regions) loaded in 3 s. A region that had all of them opened in 5 s, and the program used 790 MB.
+Time and memory go by the entries and rows, and not by a region's size. On one test machine, a snapshot of 16 GiB in scattered 4K pages (8 million entries and 200,000 regions) loaded in 3 s. A region that had all of them opened in 5 s, and the program used 790 MB. A row takes about 80 bytes, and scattered memory that's mapped many times has its rows each time.
 
 ## What's proved
 **From a file's lines to the tables.** For any lines:
@@ -55,9 +55,9 @@ Time and memory go by the entries and rows, and not by a region's size. On one t
 - Each page that the region touches is in exactly one run or hole, and no other page is in any.
 - Every page of a run has the guest and host frames that the tables give it, and just the permissions that both stages allow.
 - A page is in a hole exactly when a stage doesn't map it, and the hole says which stage.
-- The runs and holes are in order of address, and no two neighbors could be merged.
+- The runs and holes are in order of address, and no two neighbors could be merged. Permissions split a run only where what both stages allow changes.
 - Working them out always ends, and doesn't panic, though it could run out of memory.
-- The steps that it takes are at most in proportion to the rows and the guest's entries, however large the region is and however often it maps the same memory.
+- The steps that it takes to work them out are at most in proportion to the rows and the guest's entries, however large the region is and however often it maps the same memory.
 
 **From runs and holes to text.**
 - A row's text has its exact address, size, guest range, host range and permissions, in that order, or says which stage leaves the hole. The three-line form has the same. No size is rounded.
@@ -70,7 +70,7 @@ The claims are written against src/snapshot/format.stet, src/snapshot/words.stet
 ## What's only tested
 The proofs begin at lines, and end at each row's text and the totals' numbers. Tests cover the rest.
 - **Before the proofs:** splitting the file into lines, also on a failing disk. The reason and the line number in a refusal, and the order of regions that have the same range.
-- **After them:** putting the text on the screen. Generated regions go from their records to the screen, with addresses up to the top of memory, every permission and both kinds of hole, in both forms. Those tests check the rows, the lines with the totals, and that scrolling up or down, by a row or a page, shows every row of a long region whole.
+- **After them:** putting the text on the screen. Generated regions go from their records to the screen, with addresses up to the top of memory, every permission and both kinds of hole, in both forms. Those tests check the rows, the lines with the totals, and that scrolling up or down, by a row or a page, shows every row of a long region whole. Others check that both screens say so when the terminal is too short.
 - **Beside them:** the search, what each key does, the exit codes, and lining up the columns.
 
 ## What's checked at run time
