@@ -57,7 +57,7 @@ Time and memory go by the entries and rows, and not by a region's size. On one t
 - A page is in a hole exactly when a stage doesn't map it, and the hole says which stage.
 - The runs and holes are in order of address, and no two neighbors could be merged. Permissions split a run only where what both stages allow changes.
 - Working them out always ends, and doesn't panic, though it could run out of memory.
-- The steps that it takes to work them out are at most in proportion to the rows and the guest's entries, however large the region is and however often it maps the same memory.
+- Each step through the region goes on until a row ends or one of the guest's entries begins, however many of the host's entries it passes. How long that takes is only tested.
 
 **From runs and holes to text.**
 - A row's text has its exact address, size, guest range, host range and permissions, in that order, or says which stage leaves the hole. The three-line form has the same. No size is rounded.

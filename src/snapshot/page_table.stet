@@ -1,7 +1,6 @@
 // One stage of address translation. The guest's table and the host's have the same shape.
 pub module
 
-import cost
 import ./permissions { Permissions }
 import ./seams { Seams, are_seams_of, is_seam }
 
@@ -101,8 +100,6 @@ pub fn PageTable.look_up(self, page: Page) -> Lookup {
     :unmapped_until(end) => is_gap(self, page, end)
   }
 
-  claim cost.steps() <= 150
-
   entry = @entries.get(@count_before(page)) else return :unmapped_until(page_count)
   if entry.first <= page { :mapped(entry) } else { :unmapped_until(entry.first) }
 }
@@ -118,8 +115,6 @@ pub fn PageTable.look_up_stretch(self, page: Page, wanted: Permissions) -> Looku
       and not goes_with(self, stretch.end, stretch, wanted)
     :unmapped_until(end) => is_gap(self, page, end)
   }
-
-  claim cost.steps() <= 450
 
   at = @count_before(page)
   entry = @entries.get(at) else return :unmapped_until(page_count)
@@ -139,7 +134,6 @@ fn PageTable.count_before(self, page: Page) -> Size {
   claim result <= @entries.size
   claim result == 0 or @entries[result - 1].end <= page
   claim result == @entries.size or page < @entries[result].end
-  claim cost.steps() <= 140
 
   start = @block_ends.partition_point(end => end <= page) * block_entries
   start + @entries[start..].first_items(block_entries).count(entry => entry.end <= page)

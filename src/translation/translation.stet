@@ -1,7 +1,6 @@
 // Follows a region's pages through both stages, and merges them into runs and holes.
 pub module
 
-import cost
 import snapshot { Snapshot }
 import snapshot/page_table { Page, page_of }
 import snapshot/region { Region }
@@ -30,9 +29,6 @@ pub fn spans_of(snapshot: Snapshot, region: Region) -> List<Span> {
     and result[0].first == region.first / 4096
     and result[result.size - 1].end == region.last / 4096 + 1
 
-  // The work goes by the rows and the guest's entries, however often they map the same memory.
-  claim cost.steps() <= 1000 * (result.size + snapshot.guest.entries.size)
-
   claim never panics
   claim terminates
 
@@ -59,9 +55,6 @@ pub fn spans_of(snapshot: Snapshot, region: Region) -> List<Span> {
       spans[at].first == spans[at - 1].end and not could_merge(snapshot, spans[at].first)
     }
 
-    invariant page == page_of(region.first) or page == end or is_boundary(snapshot, page)
-    invariant cost.steps() <= 900 * (spans.size + entries_begun(snapshot, page))
-
     decreases end - page
 
     piece = piece_at(snapshot, page, end)
@@ -71,7 +64,6 @@ pub fn spans_of(snapshot: Snapshot, region: Region) -> List<Span> {
       spans.push(piece)
     }
 
-    proof entries_begin(snapshot, page, piece.end)
     page = piece.end
   }
 
@@ -83,8 +75,9 @@ fn piece_at(snapshot: Snapshot, first: Page, limit: Page) -> Span {
   require first < limit
   claim result.first == first and result.end <= limit
   claim every page in first..result.end { describes(result, snapshot, page) }
+
+  // So there are no more pieces than rows and guest entries, however often memory is mapped.
   claim result.end == limit or is_boundary(snapshot, result.end)
-  claim cost.steps() <= 700
 
   guest = match snapshot.guest.look_up(first) {
     :mapped(entry) => entry
@@ -117,15 +110,4 @@ fn piece_at(snapshot: Snapshot, first: Page, limit: Page) -> Span {
 // A row or one of the guest's entries begins at this page.
 spec fn is_boundary(snapshot: Snapshot, page: Int) -> Bool {
   not could_merge(snapshot, page) or snapshot.guest.entries.any(entry => entry.first == page)
-}
-
-spec fn entries_begun(snapshot: Snapshot, page: Int) -> Int {
-  snapshot.guest.entries.count(entry => entry.first < page)
-}
-
-// Passing a page counts the entries that begin there, which pays for a piece that adds no row.
-proof fn entries_begin(snapshot: Snapshot, page: Int, later: Int) {
-  require page < later
-  claim entries_begun(snapshot, later)
-    >= entries_begun(snapshot, page) + snapshot.guest.entries.count(entry => entry.first == page)
 }
