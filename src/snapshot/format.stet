@@ -48,6 +48,15 @@ pub spec fn meaning(line: [u8]) -> Line {
   if keyword == "end" and rest.size == 0 { :end } else { :malformed }
 }
 
+// A reader who took each CR for a line break would still see only one line with anything on it.
+pub spec fn is_one_line(line: [u8]) -> Bool {
+  every at in 0..line.size {
+    if line[at] == '\r' {
+      line[..at].all(byte => byte.is_space()) or line[at..].all(byte => byte.is_space())
+    }
+  }
+}
+
 pub spec fn has_ended(lines: [[u8]]) -> Bool { lines.any(line => meaning(line) is :end) }
 
 pub spec fn may_follow(earlier: [[u8]], line: [u8]) -> Bool {

@@ -61,6 +61,9 @@ pub fn Parser.add_line(edit self, line: [u8]) fails Invalid {
   claim succeeds == format.may_follow(old @accepted, line)
   claim @accepted == if succeeds { old @accepted + [line] } else { old @accepted }
 
+  // No record is taken as part of a comment or a name because of a CR.
+  claim if succeeds { format.is_one_line(line) }
+
   @line_number += 1
   @read_line(line) catch problem { fail Invalid { line_number: @line_number, problem } }
 }

@@ -229,3 +229,32 @@ test "a snapshot holds just what its lines give, and one bad record gets it refu
   expect found.host.entries == entries_in(records, :host)
   expect found.regions == regions_in(records)
 }
+
+table Break | spelled: Str      | ends_line: Bool {
+  lf        | "\n"              | true
+  cr_lf     | "\r\n"            | true
+  padded    | "\r \x0c\r\n\r\t" | true
+  cr        | "\r"              | false
+  padded_cr | " \r\r\x0c"       | false
+}
+
+test "records are all read, or else refused at the first CR that joins two of them" (
+  drawn: List<(Record, Break)>,
+) {
+  var text = "guest-snapshot 1\n", records = List<Record>(), stray_at: Int? = none
+  for (record, line_break) in drawn {
+    if record.objection(records) is not none { continue }
+    records.push(record)
+    text.add(record.line() + line_break.spelled)
+    if not line_break.ends_line and stray_at is none { stray_at = records.size + 1 }
+  }
+
+  found = parse(text + "end") catch invalid {
+    expect invalid.line_number == stray_at and "{invalid}".contains("stray CR")
+    return
+  }
+
+  expect found.guest.entries == entries_in(records, :guest)
+  expect found.host.entries == entries_in(records, :host)
+  expect found.regions == regions_in(records) and stray_at is none
+}
