@@ -6,7 +6,6 @@
 - **What does "filter by permission" filter?** Here it's the runs of the open region, and not the list of regions.
 - **Should a long name be shown whole somewhere?** Here its end is cut on both screens, so at 80 columns two long paths that differ only in a final `.text` and `.data` look the same. The search still uses the whole name. The open region could wrap its name, at the cost of rows.
 - **Should a region with too many rows be refused?** Here it's opened regardless, and keys wait until it is, even Ctrl-C. 64 GiB of one huge page that the host scatters has 16 million rows, and takes 5 s and 1.3 GB.
-- **Should a lone CR get a snapshot refused?** Here it's part of the line, so a record that follows one in a comment or a region's name is silently taken as part of that.
 
 ## Rules that must always hold
 1. Every page of the region that I open is in exactly one run or hole, and no other page is.
@@ -19,9 +18,11 @@
 8. The totals count the whole region's runs, holes and pages exactly.
 9. Scrolling can bring every row onto the screen, or else the screen says that it has no room.
 10. The time to open a region goes by its rows and the guest's entries, however large it is and however often it maps the same memory.
+11. No record is ever silently taken as part of a comment or a name because of a CR.
 
 ## Other rules
-- A snapshot's lines end in LF or CR LF, and the file may begin with a byte-order mark. White space around a line is ignored, and an entry's fields may have any ASCII white space between them, including a form feed or a lone CR.
+- A snapshot's lines end in LF or CR LF, and the file may begin with a byte-order mark. White space around a line is ignored, and an entry's fields may have any ASCII white space between them, including a form feed.
+- A file whose first line isn't UTF-8 is said not to be a snapshot, even if that line has a stray CR. Only the first 4K of that line are looked at.
 - Holes merge as runs do. Pages that the host doesn't back are one hole only while their guest-physical frames are consecutive.
 - A page that both stages map is in a run even if they have no permission in common. It shows `---`.
 - A region that begins or ends inside a page shows that whole page.

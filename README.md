@@ -30,7 +30,7 @@ A hole is `not mapped` if the guest's table lacks it, and `not backed` if the ho
 | Both | ↑ ↓, Page Up, Page Down | Move the selection |
 
 ## The snapshot format
-A snapshot is UTF-8 text. Its first line is `guest-snapshot 1`, and its last record is `end`. Between them are these records, one to a line, in any order, with spaces or tabs between their fields. Blank lines, and lines that begin with `#`, are ignored. A line ends in LF or CR LF. A lone CR or a form feed doesn't end one, and counts as a space between an entry's fields.
+A snapshot is UTF-8 text. Its first line is `guest-snapshot 1`, and its last record is `end`. Between them are these records, one to a line, in any order, with spaces or tabs between their fields. Blank lines, and lines that begin with `#`, are ignored. A line ends in LF or CR LF. A CR in the white space at either end of a line is harmless, and one anywhere else gets the snapshot refused, even in a comment. A form feed doesn't end a line, and counts as a space between an entry's fields.
 
 | Record | What it says |
 |-|-|
@@ -47,6 +47,7 @@ Time and memory go by the entries and rows, and not by a region's size. On one t
 ## What's proved
 **From a file's lines to the tables.** For any lines:
 - They're accepted exactly when they follow the format above, have an `end`, and map no page twice in one table.
+- No accepted line has a CR with more than white space on both sides, so a CR can't hide a record in a comment or a name.
 - The snapshot then has just the regions and entries that the lines give, with the same names, addresses, sizes and permissions, and each entry is in its own stage's table. Looking up a page finds an entry exactly when a line maps it by that entry.
 - The regions are in order of address, with the larger first where two begin together.
 - Reading a line and building the tables don't panic.

@@ -25,7 +25,8 @@ fn load(path: Path) -> Snapshot {
 
   // A raw memory dump that's given by mistake may go on for gigabytes without a line break.
   first_line = reader.read_line(max_header_bytes) catch io.Error { reason: :too_large, .. } {
-    fail Invalid { line_number: 1, problem: :not_a_snapshot }
+    start = reader.buffered()[..max_header_bytes]
+    fail Invalid { line_number: 1, problem: snapshot.header_problem(start) }
   }
 
   if first_line is some(header) { parser.add_line(header) }

@@ -105,6 +105,11 @@ test "a binary file isn't a snapshot, even if it has a CR" {
   expect main() == 1 and Log.lines[0].contains("line 1: this isn't a snapshot")
 }
 
+test "the CR LF after a long first line isn't taken for a stray CR" {
+  Fs.files["vm.snap"] = concat(["x".repeat(each(4090..4100)), "\r\nmore\r\n"])
+  expect main() == 1 and Log.lines[0].contains("line 1: this isn't a snapshot")
+}
+
 const example: Str = embed "../examples/linux-guest.snap"
 
 test "a CR at the end of a line is harmless" {

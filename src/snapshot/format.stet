@@ -37,6 +37,7 @@ pub spec fn entry_in(text: [u8]) -> Entry? {
 
 pub spec fn meaning(line: [u8]) -> Line {
   text = line.trim()
+  if text.has('\r') { return :malformed }
   if text == "guest-snapshot 1" { return :header }
   if text.size == 0 or text[0] == '#' { return :ignored }
   if not is_utf8(text) { return :malformed }

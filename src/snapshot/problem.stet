@@ -3,6 +3,7 @@ pub module
 
 pub table Problem | message: LogLine {
   not_a_snapshot  | "this isn't a snapshot, since it doesn't begin with `guest-snapshot 1`"
+  stray_cr        | "there's a stray CR, and only LF or CR LF ends a line"
   not_utf8        | "the line isn't UTF-8"
   unknown_record  | "expected `region`, `guest`, `host` or `end`"
   bad_region      | "expected `region ADDRESS SIZE NAME`"

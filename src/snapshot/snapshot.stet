@@ -109,8 +109,10 @@ fn Parser.read_line(edit self, line: [u8]) {
 
   text = line.trim()
   if @section is :header {
-    if text != header.bytes { fail Problem.not_a_snapshot }
+    if text != header.bytes { fail header_problem(text) }
     @section = :records
+  } else if text.has('\r') {
+    fail Problem.stray_cr
   } else if not text.is_empty() and not text.starts_with("#") {
     if @section is :ended { fail Problem.after_end }
     match fields.split_word(text.utf8() else fail Problem.not_utf8) {
@@ -125,6 +127,13 @@ fn Parser.read_line(edit self, line: [u8]) {
   }
 
   @accepted = proof_only(@accepted + [line])
+}
+
+// Why a file can't begin with this line, of which the start is enough. A binary file may have a CR
+// by chance, and mending that wouldn't make it a snapshot.
+pub fn header_problem(line: [u8]) -> Problem {
+  is_text = line.trim_partial_char().utf8() is not none
+  if is_text and line.trim().has('\r') { :stray_cr } else { :not_a_snapshot }
 }
 
 fn parse_region(text: Str) -> Region {
