@@ -32,6 +32,15 @@ test "it lists the regions, Esc quits, and the terminal is put back" {
   expect Stdout.out.contains("heap")
 }
 
+// Until the snapshot has loaded the terminal is in line mode, where Enter is sent as LF.
+test "an Enter that was typed while the snapshot loaded opens the region" {
+  run_as_written()
+  Stdin.after(0s, "hp\n")
+  Stdin.after(1s, "\x03")
+  _ = main()
+  expect Stdout.out.contains("1 run, 0 holes")
+}
+
 test "Ctrl-C isn't a success" {
   run_as_written()
   Stdin.after(1s, "\x03")

@@ -13,19 +13,24 @@ from pathlib import Path
 EXAMPLE = Path(__file__).resolve().parent.parent / "examples" / "linux-guest.snap"
 
 
-def play(snapshot, steps):
+def wait_for(keyboard, expected):
+    drawn = b""
+    while expected.encode() not in drawn:
+        assert select.select([keyboard], [], [], 60)[0], f"no {expected!r} in {drawn!r}"
+        drawn += os.read(keyboard, 65536)
+
+
+def play(snapshot, steps, while_loading=lambda keyboard: None):
     """Types each step's keys and waits for its text. Then it quits from the open region."""
     keyboard, terminal = pty.openpty()
     fcntl.ioctl(terminal, termios.TIOCSWINSZ, struct.pack("4H", 24, 80, 0, 0))
     program = subprocess.Popen([os.environ["PROGRAM"], snapshot], stdin=terminal, stdout=terminal)
     os.close(terminal)
     try:
+        while_loading(keyboard)
         for keys, expected in steps:
             os.write(keyboard, keys.encode())
-            drawn = b""
-            while expected.encode() not in drawn:
-                assert select.select([keyboard], [], [], 60)[0], f"no {expected!r} in {drawn!r}"
-                drawn += os.read(keyboard, 65536)
+            wait_for(keyboard, expected)
 
         os.write(keyboard, b"q")
         try:
@@ -37,6 +42,14 @@ def play(snapshot, steps):
     finally:
         program.kill()
         os.close(keyboard)
+
+
+def type_and_then_fill_pipe(keyboard):
+    """The terminal's echo shows that it took the keys while it was still in line mode."""
+    with open("pipe.snap", "wb") as pipe:
+        os.write(keyboard, b"e1drv\r")
+        wait_for(keyboard, "e1drv\r\n")
+        pipe.write(EXAMPLE.read_bytes())
 
 
 def write_large(path, pages, regions):
@@ -61,6 +74,9 @@ play(EXAMPLE, [
     ("w", "Showing 1 of 4 runs: writable"),
     ("n", "ffffffffc0202000    8K  06402000-06403fff  2c9802000-2c9803fff  rw-"),
 ])
+
+os.mkfifo("pipe.snap")
+play("pipe.snap", [("", "ffffffffc0100000-ffffffffc0107fff")], type_and_then_fill_pipe)
 
 write_large("large.snap", pages=1 << 20, regions=100_000)
 play("large.snap", [
