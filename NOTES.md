@@ -28,6 +28,7 @@
 - A region that begins or ends inside a page shows that whole page.
 - Regions that begin at the same address are ordered with the larger first, and then as in the file. Jumping stops at the first and last regions, and ignores the search.
 - A search ignores case unless it has a capital letter. An empty one lists every region by address.
+- Keys that are typed while the snapshot loads take effect once it has. The terminal sends such an Enter as Ctrl-J, so Ctrl-J opens a region too. They all arrive together, so an Esc among them is read as Alt with the next key.
 - A filter hides the holes. It lasts through a jump, and is cleared by going back to the search. The totals above it are always for the whole region.
 - If the table is too wide for the terminal, each run or hole takes three lines. Any address fits in 44 columns, and a line that doesn't fit ends in `…`.
 - If there's no room for all of a row's lines, either screen says that the terminal is too short. Enter, Esc, typing, jumping and filtering still work then, but the selection doesn't move.

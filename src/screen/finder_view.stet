@@ -48,7 +48,8 @@ fn query_line(regions: [Region], edit finder: Finder) -> Bool {
     ui.label("{finder.matches.size}/{regions.size}", style: ui.theme().muted)
   })
 
-  is_entered
+  // The terminal is in line mode while the snapshot loads, and sends Enter as LF, which is Ctrl-J.
+  ui.is_pressed(:char('j'), mods: :ctrl) or is_entered
 }
 
 fn match_list(regions: [Region], edit finder: Finder, lines: Size) {
