@@ -167,6 +167,17 @@ test "the selection stays as near as the filter allows" {
   expect selection(driver.press("x")) == driver_rows[0]
 }
 
+test "a filter that matches nothing keeps my place" {
+  var driver = drive()
+  expect lines(driver.press("drv\r{down.repeat(3)}rr")).has("No run has these permissions.")
+  expect selection(driver.press(each("r", "a"))) == driver_rows[3]
+}
+
+test "a jump forgets the place that an empty filter kept" {
+  var driver = drive()
+  expect selection(driver.press("drv\r{down.repeat(3)}rr{left}{right}a")) == driver_rows[0]
+}
+
 type Width = Int where 1 <= it <= 120
 type Choices = List<u8> where it.size <= 40
 
