@@ -90,6 +90,40 @@ test "a filter shows and counts just the runs that were asked for, under the sam
   }
 }
 
+table Step  | key: Str {
+  reading   | "r"
+  writing   | "w"
+  executing | "x"
+  clearing  | "a"
+  moving    | down
+}
+
+type Steps = List<Step> where it.size <= 30
+
+test "each filter selects the row at my place, or the next, or the last, whatever came between" (
+  plan: Plan,
+  steps: Steps,
+) {
+  expected = plan.expected(min_pieces: 12)
+  rows = expected.rows
+  var driver = Driver(expected.records, 130, 14)
+  var place = 6 % rows.size, wishes = [Wish.either; 3]
+  _ = driver.press("\r" + down.repeat(place))
+  for step in steps {
+    match step {
+      :clearing => wishes = [Wish.either; 3]
+      :moving => {}
+      else => wishes[Int(step)] = Wish.all[(wishes[Int(step)].presses + 1) % 3]
+    }
+
+    frame = driver.press(step.key)
+    last = rows.find_last_where(row => is_wished_for(row, wishes)) else continue
+    place = min(place + Int(step is :moving), last)
+    while not is_wished_for(rows[place], wishes) { place += 1 }
+    expect selection(frame) == rows[place].lines(true)[0]
+  }
+}
+
 // The lines of the screen that aren't rows: borders, totals, separators, neighbors and keys.
 const frame_lines = 8
 
