@@ -1,6 +1,7 @@
 // The region that's open, and the filter on it. This knows nothing about drawing or keys.
 import snapshot { Snapshot }
 import translation
+import snapshot/page_table { Page }
 import snapshot/region { Region }
 import translation/filter { Filter }
 import translation/rules { describes, host_frame_for }
@@ -22,6 +23,7 @@ internal type Inspector {
   pub readonly filter: Filter,
   pub readonly rows: List<Span>,
   pub selected: Size = 0,  // an index of `rows`
+  place: Page = 0,         // where the selection was when a filter last replaced some rows
 }
   // The rows are the spans that the filter keeps, all of them, unchanged and in order.
   claim @rows == @spans.filter(span => @filter.keeps(span))
@@ -67,16 +69,17 @@ internal fn Inspector.new(
 }
 
 // The selection stays on its span, or goes to the next one that's still shown, or else the last.
+// A filter that shows no rows leaves the place for the next one.
 internal fn Inspector.set_filter(edit self, filter: Filter) {
   claim @filter == filter and @spans == old @spans and @region_index == old @region_index
   claim @totals == old @totals
 
-  anchor = @rows.get(@selected)?.first
+  if @rows.get(@selected) is some(span) { @place = span.first }
   @filter = filter
   @rows = @spans.filter(span => filter.keeps(span))
   @selected = 0
-  if anchor is some(page) and not @rows.is_empty() {
-    @selected = min(@rows.partition_point(span => span.first < page), @rows.size - 1)
+  if not @rows.is_empty() {
+    @selected = min(@rows.partition_point(span => span.first < @place), @rows.size - 1)
   }
 }
 
