@@ -4,7 +4,6 @@
 - **Should pages merge when one stage's permissions differ, but their intersection doesn't?** Take a page that is `rw-` in the guest and one that is `r--`, both `r--` on the host. They merge here, since the spec's first sentence merges where "intersected permissions agree". Its later "differ in … permissions at one stage" still holds of any two neighboring runs, but could be read as asking for a split.
 - **How much of a page table does a snapshot hold?** Here it holds each stage's leaf entries, for 4 KiB pages and one guest address space. Whatever writes the snapshot has to fold the upper levels' permissions into the leaves.
 - **What does "filter by permission" filter?** Here it's the runs of the open region, and not the list of regions.
-- **Should a long name be shown whole somewhere?** Here its end is cut on both screens, so at 80 columns two long paths that differ only in a final `.text` and `.data` look the same. The search still uses the whole name. The open region could wrap its name, at the cost of rows.
 - **Should a region with too many rows be refused?** Here it's opened regardless, and keys wait until it is, even Ctrl-C. 64 GiB of one huge page that the host scatters has 16 million rows, and takes 5 s and 1.3 GB.
 
 ## Rules that must always hold
@@ -32,6 +31,7 @@
 - A filter hides the holes. It lasts through a jump, and is cleared by going back to the search. The totals above it are always for the whole region.
 - A new filter keeps the selection on its row, or moves it to the next that's shown, or else to the last. A filter that shows no rows keeps my place for the next one. A jump starts at the top.
 - If the table is too wide for the terminal, each run or hole takes three lines. Any address fits in 44 columns, and a line that doesn't fit ends in `…`.
+- A cut name's start and end share the room about equally. No character is split, and the neighbors' arrows and the matched letters that remain still show. A tab in a cut name counts as 8 columns.
 - If there's no room for all of a row's lines, either screen says that the terminal is too short. Enter, Esc, typing, jumping and filtering still work then, but the selection doesn't move.
 - Standard input has to be the terminal. A snapshot can come from another program as `<(zcat vm.snap.gz)`, but not through `/dev/stdin`.
 - The exit code is 0 after quitting, 130 after Ctrl-C, 2 for a wrong command line, 1 if the snapshot or the terminal can't be used, and 102 if the program is refused more memory. A refused snapshot's message has the line's number.

@@ -17,6 +17,8 @@ Type `e1drv` and press Enter. The region's pages are merged into runs, each with
 
 A hole is `not mapped` if the guest's table lacks it, and `not backed` if the host's does.
 
+A name that doesn't fit loses its middle, in the list, in the title and as a neighbor. So two names that differ only in the middle can still look alike in the list, though the search uses all of each.
+
 | Screen | Key | What it does |
 |-|-|-|
 | Search | Letters | Narrow the list. Fragments with spaces between them match in any order |

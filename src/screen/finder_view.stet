@@ -5,6 +5,7 @@ import extra/tui { Style, StyledRange }
 import snapshot/region { Region }
 import ./finder { Finder }
 import ./key_help
+import ./name_text
 import ./notation
 import ./room
 
@@ -70,7 +71,9 @@ fn match_list(regions: [Region], edit finder: Finder, lines: Size) {
     (row, column) => {
       region = regions[finder.matches[row]]
       match column {
-        0 => ui.styled_text(highlighted(region.name, query), wraps: false)
+        0 => ui.with_size(height: :fixed(1), (width, _) => {
+          ui.styled_text(highlighted(region.name, query, width), wraps: false)
+        })
         1 => ui.label(region.first.hex(16))
         else => ui.label(notation.region_size(region), align: :right)
       }
@@ -78,13 +81,23 @@ fn match_list(regions: [Region], edit finder: Finder, lines: Size) {
   )
 }
 
-fn highlighted(name: Str, query: fuzzy.Query) -> List<tui.Run> {
+fn highlighted(name: Str, query: fuzzy.Query, width: Size) -> List<tui.Run> {
   ranges = query.match_offsets(name)
     .map(at => StyledRange { start: at, end: at + 1, style: matched_style })
-  tui.styled_runs(name, ranges)
+  if name_text.fits(name, width) { return tui.styled_runs(name, ranges) }
+  (start, end) = name_text.ends(name, width)
+  tui.styled_runs(start, ranges)
+    + [tui.Run { text: name_text.ellipsis }]
+    + tui.styled_runs(end, ranges, offset: name.size - end.size)
 }
 
 test "the letters that matched stand out" {
-  runs = highlighted("café heap", fuzzy.query("fe he"))
+  runs = highlighted("café heap", fuzzy.query("fe he"), 9)
   expect runs.filter(run => run.style == matched_style).map(run => run.text) == ["fé", "he"]
+}
+
+test "the matched letters that remain of a cut name stand out" {
+  runs = highlighted("café of the driver .text", fuzzy.query("fe dr xt"), 11)
+  expect runs.map(run => run.text).join("") == "café ….text"
+  expect runs.filter(run => run.style == matched_style).map(run => run.text) == ["fé", "xt"]
 }

@@ -8,6 +8,7 @@ import translation/filter { Filter }
 import translation/span { Backing }
 import ./inspector { Direction, Inspector, Totals, is_true_to }
 import ./key_help
+import ./name_text
 import ./notation
 import ./room
 import ./span_table { stacked_lines }
@@ -29,24 +30,7 @@ table adjective(access: Access) -> Str {
 internal fn show(snapshot: Snapshot, edit inspector: Inspector) {
   claim if is_true_to(old inspector, snapshot) { is_true_to(inspector, snapshot) }
 
-  region = snapshot.regions[inspector.region_index]
-  ui.panel(region.name, height: :fill, () => {
-    summary(region, inspector.totals)
-    if not inspector.filter.is_clear() { filter_line(inspector) }
-    ui.separator()
-
-    // The component gives each region a scroll position of its own.
-    ui.component(
-      "{inspector.region_index}",
-      () => ui.with_size((columns, lines) => span_list(edit inspector, columns, lines)),
-    )
-    ui.separator()
-    ui.row(gap: 2, () => {
-      ui.label(neighbor_label(snapshot, inspector, :previous), width: :fill)
-      ui.label(neighbor_label(snapshot, inspector, :next), align: :right, width: :fill)
-    })
-  })
-
+  ui.with_size((columns, _) => region_panel(snapshot, edit inspector, columns))
   if ui.is_pressed(:left) or ui.is_pressed(:char('p')) { inspector.jump(snapshot, :previous) }
   if ui.is_pressed(:right) or ui.is_pressed(:char('n')) { inspector.jump(snapshot, :next) }
   for access in Access.all {
@@ -62,6 +46,34 @@ internal fn show(snapshot: Snapshot, edit inspector: Inspector) {
     ("esc", "back"),
     ("q", "quit"),
   ])
+}
+
+fn region_panel(snapshot: Snapshot, edit inspector: Inspector, columns: Size) {
+  region = snapshot.regions[inspector.region_index]
+
+  // The title has a corner and a space on each side.
+  title = name_text.fitted(region.name, columns - 4, indent: 1)
+  ui.panel(title, height: :fill, () => {
+    summary(region, inspector.totals)
+    if not inspector.filter.is_clear() { filter_line(inspector) }
+    ui.separator()
+
+    // The component gives each region a scroll position of its own.
+    ui.component(
+      "{inspector.region_index}",
+      () => ui.with_size((width, lines) => span_list(edit inspector, width, lines)),
+    )
+    ui.separator()
+    ui.row(
+      gap: 2,
+      () => for direction in Direction.all {
+        ui.with_size(
+          height: :fixed(1),
+          (width, _) => neighbor(snapshot, inspector, direction, width),
+        )
+      },
+    )
+  })
 }
 
 fn summary(region: Region, totals: Totals) {
@@ -83,12 +95,13 @@ fn filter_line(inspector: Inspector) {
   ui.label("Showing {shown}: {demands.join(", ")}", style: ui.theme().focus)
 }
 
-fn neighbor_label(snapshot: Snapshot, inspector: Inspector, direction: Direction) -> Text {
-  index = inspector.neighbor(snapshot, direction) else return ""
+// The name has what its arrow and a space leave. If that's nothing, the space goes too.
+fn neighbor(snapshot: Snapshot, inspector: Inspector, direction: Direction, width: Size) {
+  index = inspector.neighbor(snapshot, direction) else return
   name = snapshot.regions[index].name
   match direction {
-    :previous => "← {name}"
-    :next => "{name} →"
+    :previous => ui.label("← {name_text.fitted(name, width - 2, indent: 2)}".trim())
+    :next => ui.label("{name_text.fitted(name, width - 2)} →".trim(), align: :right)
   }
 }
 

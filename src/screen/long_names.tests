@@ -102,3 +102,18 @@ test "wherever a name is shown, it's whole or has lost just its middle" (
   expect_name_in(previous, glyphs, (columns - 8) / 2)
   expect_name_in(next, glyphs, (columns - 8).ceil_div(2))
 }
+
+test "a tab in a name never pushes its end or an arrow out of sight" {
+  name = each("start\t{"x".repeat(each(0..12))}\t.end", "start{"x\t".repeat(20)}.end")
+  var driver = Driver("region 0x0 4K {name}\n".repeat(3), each(44..60), 16)
+  expect lines(driver.press(""))[4].ends_with(".end 0000000000000000 4K")
+  open = lines(driver.press("\rn"))
+  expect open[0].contains(".end ") and open[13].contains(".end start")
+  expect open[13].starts_with("← start") and open[13].ends_with(".end →")
+}
+
+test "the arrows stay in sight while each has a column" {
+  var driver = Driver("region 0x0 4K 界界\n".repeat(3), each(6..20), 16)
+  neighbors = lines(driver.press("\rn"))[13]
+  expect neighbors.starts_with("←") and neighbors.ends_with("→")
+}
