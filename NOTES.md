@@ -18,6 +18,7 @@
 9. Scrolling can bring every row onto the screen, or else the screen says that it has no room.
 10. The time to open a region goes by its rows and the guest's entries, however large it is and however often it maps the same memory.
 11. No record is ever silently taken as part of a comment or a name because of a CR.
+12. A long name never hides the rows. At any size of terminal, I can reach the rows that I could with a short one.
 
 ## Other rules
 - A snapshot's lines end in LF or CR LF, and the file may begin with a byte-order mark. White space around a line is ignored, and an entry's fields may have any ASCII white space between them, including a form feed.
@@ -32,6 +33,7 @@
 - A new filter keeps the selection on its row, or moves it to the next that's shown, or else to the last. A filter that shows no rows keeps my place for the next one. A jump starts at the top.
 - If the table is too wide for the terminal, each run or hole takes three lines. Any address fits in 44 columns, and a line that doesn't fit ends in `…`.
 - A cut name's start and end share the room about equally. No character is split, and the neighbors' arrows and the matched letters that remain still show. A tab in a cut name counts as 8 columns.
+- The full name is broken wherever a line is full, even inside a word, and a tab in it shows as one space. Its lines need room for a whole row below them even while the filter shows none.
 - If there's no room for all of a row's lines, either screen says that the terminal is too short. Enter, Esc, typing, jumping and filtering still work then, but the selection doesn't move.
 - Standard input has to be the terminal. A snapshot can come from another program as `<(zcat vm.snap.gz)`, but not through `/dev/stdin`.
 - The exit code is 0 after quitting, 130 after Ctrl-C, 2 for a wrong command line, 1 if the snapshot or the terminal can't be used, and 102 if the program is refused more memory. A refused snapshot's message has the line's number.

@@ -17,7 +17,7 @@ Type `e1drv` and press Enter. The region's pages are merged into runs, each with
 
 A hole is `not mapped` if the guest's table lacks it, and `not backed` if the host's does.
 
-A name that doesn't fit loses its middle, in the list, in the title and as a neighbor. So two names that differ only in the middle can still look alike in the list, though the search uses all of each.
+A name that doesn't fit loses its middle, in the list, in the title and as a neighbor. So two names that differ only in the middle can still look alike in the list, though the search uses all of each. When the title cuts a name, the region's screen also shows it in full, on up to three lines, unless those would leave no room for a row. A name that's too long for them loses its middle there too.
 
 | Screen | Key | What it does |
 |-|-|-|

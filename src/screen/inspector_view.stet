@@ -11,9 +11,14 @@ import ./key_help
 import ./name_text
 import ./notation
 import ./room
-import ./span_table { stacked_lines }
+import ./span_table { Layout, stacked_lines }
 
 const scrollbar_columns = 1
+const border_columns = 2
+
+// The panel's lines that are always there: two each of border, summary and separator, and the
+// neighbors.
+const fixed_lines = 7
 
 table row_style(backing: Backing) -> Style {
   :run(_, _, _) => Style {}
@@ -30,7 +35,7 @@ table adjective(access: Access) -> Str {
 internal fn show(snapshot: Snapshot, edit inspector: Inspector) {
   claim if is_true_to(old inspector, snapshot) { is_true_to(inspector, snapshot) }
 
-  ui.with_size((columns, _) => region_panel(snapshot, edit inspector, columns))
+  ui.with_size((columns, lines) => region_panel(snapshot, edit inspector, columns, lines))
   if ui.is_pressed(:left) or ui.is_pressed(:char('p')) { inspector.jump(snapshot, :previous) }
   if ui.is_pressed(:right) or ui.is_pressed(:char('n')) { inspector.jump(snapshot, :next) }
   for access in Access.all {
@@ -48,12 +53,14 @@ internal fn show(snapshot: Snapshot, edit inspector: Inspector) {
   ])
 }
 
-fn region_panel(snapshot: Snapshot, edit inspector: Inspector, columns: Size) {
+fn region_panel(snapshot: Snapshot, edit inspector: Inspector, columns: Size, lines: Size) {
   region = snapshot.regions[inspector.region_index]
+  inside = columns - border_columns
 
-  // The title has a corner and a space on each side.
-  title = name_text.fitted(region.name, columns - 4, indent: 1)
+  // The title has a space on each side.
+  title = name_text.fitted(region.name, inside - 2, indent: 1)
   ui.panel(title, height: :fill, () => {
+    if title != region.name { full_name(region.name, inspector, inside, lines) }
     summary(region, inspector.totals)
     if not inspector.filter.is_clear() { filter_line(inspector) }
     ui.separator()
@@ -61,19 +68,22 @@ fn region_panel(snapshot: Snapshot, edit inspector: Inspector, columns: Size) {
     // The component gives each region a scroll position of its own.
     ui.component(
       "{inspector.region_index}",
-      () => ui.with_size((width, lines) => span_list(edit inspector, width, lines)),
+      () => ui.with_size((width, height) => span_list(edit inspector, width, height)),
     )
     ui.separator()
-    ui.row(
-      gap: 2,
-      () => for direction in Direction.all {
-        ui.with_size(
-          height: :fixed(1),
-          (width, _) => neighbor(snapshot, inspector, direction, width),
-        )
-      },
-    )
+    ui.row(gap: 2, () => {
+      ui.with_size(height: :fixed(1), (width, _) => neighbor(snapshot, inspector, :previous, width))
+      ui.with_size(height: :fixed(1), (width, _) => neighbor(snapshot, inspector, :next, width))
+    })
   })
+}
+
+// The name's lines give way to the rows, all together.
+fn full_name(name: Str, inspector: Inspector, columns: Int, panel_lines: Size) {
+  wrapped = name_text.wrapped(name, columns)
+  list_lines = panel_lines - fixed_lines - Int(not inspector.filter.is_clear()) - wrapped.size
+  if list_lines < lines_for_a_row(inspector.layout, columns) { return }
+  for line in wrapped { ui.label(line) }
 }
 
 fn summary(region: Region, totals: Totals) {
@@ -105,16 +115,32 @@ fn neighbor(snapshot: Snapshot, inspector: Inspector, direction: Direction, widt
   }
 }
 
+fn has_room_for_table(layout: Layout, columns: Int) -> Bool {
+  layout.heading().size + scrollbar_columns <= columns
+}
+
+// The table needs a line for its heading too.
+fn lines_for_a_row(layout: Layout, columns: Int) -> Int {
+  if has_room_for_table(layout, columns) { 2 } else { stacked_lines }
+}
+
 fn span_list(edit inspector: Inspector, columns: Size, lines: Size) {
-  heading = inspector.layout.heading()
-  is_wide = heading.size + scrollbar_columns <= columns
+  is_wide = has_room_for_table(inspector.layout, columns)
 
   // The list scrolls by whole items, so nothing could bring the rest of a row into view.
-  lines_needed = if inspector.rows.is_empty() { 1 } else if is_wide { 2 } else { stacked_lines }
+  lines_needed = if inspector.rows.is_empty() {
+    1
+  } else {
+    lines_for_a_row(inspector.layout, columns)
+  }
+
   if lines < lines_needed { return room.say_too_short(lines) }
   if inspector.rows.is_empty() { return ui.text("No run has these permissions.") }
 
-  if is_wide { ui.label(heading, style: Style { bold: true }) }
+  if is_wide {
+    ui.label(inspector.layout.heading(), style: Style { bold: true })
+  }
+
   inspector.selected = ui.list("spans", inspector.rows.size, inspector.selected, index => {
     span = inspector.rows[index]
     style = row_style(span.backing)

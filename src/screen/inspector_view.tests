@@ -205,8 +205,9 @@ test "an address that's too wide even for the three-line form ends in an ellipsi
   columns: FewColumns,
 ) {
   expected = plan.expected()
-  var driver = Driver(expected.records, columns, 3 * expected.rows.size + frame_lines)
-  shown = lines(driver.press("\r"))[4..]
+  name_lines = if "drawn".size <= columns - 4 { 0 } else { "drawn".size.ceil_div(columns - 2) }
+  var driver = Driver(expected.records, columns, 3 * expected.rows.size + frame_lines + name_lines)
+  shown = lines(driver.press("\r"))[4 + name_lines..]
   for at, line in expected.rows.flat_map(row => row.lines(false)) {
     expect shown[at] == line
       or shown[at].strip_suffix("…") is some(start) and line.starts_with(start)

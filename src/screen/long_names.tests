@@ -1,7 +1,7 @@
 // These tests read long names wherever the screen shows them.
 import unicode
 import extra/tui { Frame }
-import ./driving { Driver, lines }
+import ./driving { Driver, down, lines, selection }
 
 const module_path =
   "/lib/modules/6.8.0-45-generic/kernel/drivers/net/ethernet/intel/e1000e/e1000e.ko"
@@ -116,4 +116,90 @@ test "the arrows stay in sight while each has a column" {
   var driver = Driver("region 0x0 4K 界界\n".repeat(3), each(6..20), 16)
   neighbors = lines(driver.press("\rn"))[13]
   expect neighbors.starts_with("←") and neighbors.ends_with("→")
+}
+
+// Returns the lines between the title and the address range, without their borders.
+fn above_the_range(frame: Frame) -> List<Text> {
+  range_at = lines(frame).find_where(line => line.starts_with("0000") or line.starts_with("ffff"))
+    else panic("the address range is lost")
+  frame.text().lines()[1..range_at].map(line => "{line.replace("│", "").trim_end()}")
+}
+
+test "a name that the title cuts is shown in full above the range" {
+  var driver = Driver(sections, 80, 24)
+  wrapped = above_the_range(driver.press("\r"))
+  expect wrapped.size == 2 and wrapped.join("") == "{module_path} .text"
+}
+
+test "the full name gives way to a row" {
+  var driver = Driver(sections, 80, 10)
+  frame = driver.press("\r")
+  expect above_the_range(frame) == [] and selection(frame).contains("not mapped")
+  expect not frame.text().contains("too short")
+}
+
+test "a name that's too long for three lines loses its middle there too" {
+  var driver = Driver("region 0x0 4K start{"界".repeat(500)}finish", 80, 24)
+  (list, open) = (driver.press(""), driver.press("\r"))
+  expect is_cut(lines(list)[4], "start界", "界finish 0000000000000000 4K")
+  expect is_cut(lines(open)[0].words().list()[1], "start界", "界finish")
+  wrapped = above_the_range(open)
+  expect wrapped.size == 3 and is_cut(wrapped.join(""), "start界", "界finish")
+  expect_borders_in_line(list)
+  expect_borders_in_line(open)
+}
+
+test "a tab or a form feed in a name doesn't start a line" {
+  var driver = Driver("region 0x0 4K a\tb\x0cc\x0bd{"x".repeat(80)}", 80, 24)
+  expect above_the_range(driver.press("\r")).join("") == "a b?c?d{"x".repeat(80)}"
+}
+
+fn lines_to_wrap(glyphs: [Glyph], room: Int) -> Int {
+  var count = 1, used = 0
+  for glyph in glyphs {
+    if used + glyph.columns > room { (count, used) = (count + 1, 0) }
+    used += glyph.columns
+  }
+
+  count
+}
+
+test "a name is wrapped just when the title cuts it, and is whole if three lines can hold it" (
+  name: Name,
+  columns: Columns,
+) {
+  glyphs = name.glyphs()
+  var driver = Driver(name.record(), columns, 16)
+  wrapped = above_the_range(driver.press("\r"))
+  needed = if width(glyphs) <= columns - 4 { 0 } else { lines_to_wrap(glyphs, columns - 2) }
+  expect wrapped.size == min(needed, 3)
+  if 0 < needed <= 3 { expect wrapped.join("") == shown(glyphs) }
+  if needed > 3 {
+    (start, end) = widths_of_ends(wrapped.join(""), glyphs)
+    expect start + 1 + end >= 3 * (columns - 3) and (start - end).abs() <= 4
+  }
+}
+
+test "a long name never hides a row that a short one would show" {
+  (columns, height) = (each(1, 3, 4, 30, 69, 70, 71, 72, 80), each(1..=16))
+  name = "n".repeat(each(77, 100, 300))
+  filter = each("", "r", "rr")
+  entries = "guest 0x0 0x5000 8K r--\nguest 0x2000 0x0 4K r--\nhost 0x0 0x9000 1M rwx"
+  var long = Driver("region 0x0 16K {name}\n{entries}", columns, height)
+  var short = Driver("region 0x0 16K n\n{entries}", columns, height)
+  for keys in ["\r{filter}", "{down}", "{down}"] {
+    (frame, expected) = (long.press(keys), short.press(keys))
+    expect selection(frame) == selection(expected)
+    for message in ["too short", "No run has"] {
+      expect frame.text().contains(message) == expected.text().contains(message)
+    }
+  }
+}
+
+test "the full name shows as soon as there's room for it and one row" {
+  (columns, row_lines) = each((80, 2), (50, 3))
+  (filter, filter_lines) = each(("", 0), ("r", 1))
+  spare = each(-1, 0)
+  var driver = Driver(sections, columns, 8 + 2 + row_lines + filter_lines + spare)
+  expect above_the_range(driver.press("\r{filter}")).size == if spare < 0 { 0 } else { 2 }
 }

@@ -24,6 +24,21 @@ internal fn fitted(name: Str, room: Int, indent: Size = 0) -> Text {
   "{start}{ellipsis}{end}"
 }
 
+// Breaks a name into three lines at most. If it needs more, the second one loses its middle.
+internal fn wrapped(name: Str, room: Int) -> List<Text> {
+  text = name.replace("\t", " ")
+  first = start_within(text, room)
+  rest = text[first.size..]
+  second = start_within(rest, room)
+  third = rest[second.size..]
+  if fits(third, room) {
+    return [first, second, third].filter(line => not line.is_empty()).map(line => "{line}")
+  }
+
+  last = end_within(rest, room)
+  [first, fitted(rest[..rest.size - last.size], room), last]
+}
+
 // This measures a character at a time, as the two below do, so a tab counts as wide as it can be.
 fn max_width(text: Str) -> Int {
   unicode.graphemes(text).map(character => tui.display_width(character)).sum()
