@@ -1,7 +1,7 @@
 // These tests read long names wherever the screen shows them.
 import unicode
 import extra/tui { Frame }
-import ./driving { Driver, down, lines, selection }
+import ./driving { Driver, down, lines, page_down, selection }
 
 const module_path =
   "/lib/modules/6.8.0-45-generic/kernel/drivers/net/ethernet/intel/e1000e/e1000e.ko"
@@ -202,4 +202,21 @@ test "the full name shows as soon as there's room for it and one row" {
   spare = each(-1, 0)
   var driver = Driver(sections, columns, 8 + 2 + row_lines + filter_lines + spare)
   expect above_the_range(driver.press("\r{filter}")).size == if spare < 0 { 0 } else { 2 }
+}
+
+test "names are cut afresh when the terminal or the size column changes width" {
+  name = "start{"x".repeat(100)}finish"
+  var driver = Driver("region 0x0 4K {name}\n".repeat(40) + "region 0x1 123456789 {name}", 100, 16)
+  _ = driver.press("")
+  driver.session.resize((80, 16))
+  for keys in ["", page_down, page_down.repeat(4)] {
+    expect lines(driver.press(keys))[4..14].all(line => is_cut(line.cut(' ').0, "start", "finish"))
+  }
+
+  expect selection(driver.press("")).ends_with("123456789B")
+  _ = driver.press("\r")
+  driver.session.resize((60, 16))
+  frame = driver.press("")
+  expect is_cut(lines(frame)[0], "╭ start", "finish ╮") and above_the_range(frame).join("") == name
+  expect is_cut(lines(frame)[13], "← start", "finish")
 }
