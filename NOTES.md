@@ -1,10 +1,7 @@
 # Notes
 
 ## Open questions about the spec
-- **Should pages merge when one stage's permissions differ, but their intersection doesn't?** Take a page that is `rw-` in the guest and one that is `r--`, both `r--` on the host. They merge here, since the spec's first sentence merges where "intersected permissions agree". Its later "differ in … permissions at one stage" still holds of any two neighboring runs, but could be read as asking for a split.
-- **How much of a page table does a snapshot hold?** Here it holds each stage's leaf entries, for 4 KiB pages and one guest address space. Whatever writes the snapshot has to fold the upper levels' permissions into the leaves.
-- **What does "filter by permission" filter?** Here it's the runs of the open region, and not the list of regions.
-- **Should a region with too many rows be refused?** Here it's opened regardless, and keys wait until it is, even Ctrl-C. 64 GiB of one huge page that the host scatters has 16 million rows, and takes 5 s and 1.3 GB.
+None.
 
 ## Rules that must always hold
 1. Every page of the region that I open is in exactly one run or hole, and no other page is.
@@ -21,17 +18,20 @@
 12. A long name never hides the rows. At any size of terminal, I can reach the rows that I could with a short one.
 
 ## Other rules
+- A snapshot holds each stage's leaf entries, for 4K pages and one guest address space. Whatever writes it has to fold the upper levels' permissions into the leaves.
 - A snapshot's lines end in LF or CR LF, and the file may begin with a byte-order mark. White space around a line is ignored, and an entry's fields may have any ASCII white space between them, including a form feed.
 - A file whose first line isn't UTF-8 is said not to be a snapshot, even if that line has a stray CR. Only the first 4K of that line are looked at.
+- Runs merge on the intersected permissions, even where one stage's differ. A page that is `rw-` in the guest merges with one that is `r--`, if both are `r--` on the host.
+- No region is refused for its number of rows. Keys wait until it's open, even Ctrl-C.
 - Holes merge as runs do. Pages that the host doesn't back are one hole only while their guest-physical frames are consecutive.
 - A page that both stages map is in a run even if they have no permission in common. It shows `---`.
 - A region that begins or ends inside a page shows that whole page.
 - Regions that begin at the same address are ordered with the larger first, and then as in the file. Jumping stops at the first and last regions, and ignores the search.
 - A search ignores case unless it has a capital letter. An empty one lists every region by address.
 - Keys that are typed while the snapshot loads take effect once it has. The terminal sends such an Enter as Ctrl-J, so Ctrl-J opens a region too. They all arrive together, so an Esc among them is read as Alt with the next key.
-- A filter hides the holes. It lasts through a jump, and is cleared by going back to the search. The totals above it are always for the whole region.
+- A filter acts on the open region's runs, and not on the list of regions. It hides the holes. It lasts through a jump, and is cleared by going back to the search. The totals above it are always for the whole region.
 - A new filter keeps the selection on its row, or moves it to the next that's shown, or else to the last. A filter that shows no rows keeps my place for the next one. A jump starts at the top.
-- If the table is too wide for the terminal, each run or hole takes three lines. Any address fits in 44 columns, and a line that doesn't fit ends in `…`.
+- If the table is too wide for the terminal, each run or hole takes three lines. Any address fits in 44 columns, and a line that doesn't fit, unless it's a name, ends in `…`.
 - A cut name's start and end share the room about equally. No character is split, and the neighbors' arrows and the matched letters that remain still show. A tab in a cut name counts as 8 columns.
 - The full name is broken wherever a line is full, even inside a word, and a tab in it shows as one space. Its lines need room for a whole row below them even while the filter shows none.
 - If there's no room for all of a row's lines, either screen says that the terminal is too short. Enter, Esc, typing, jumping and filtering still work then, but the selection doesn't move.

@@ -74,7 +74,7 @@ The claims are written against src/snapshot/format.stet, src/snapshot/words.stet
 The proofs begin at lines, and end at each row's text and the totals' numbers. Tests cover the rest.
 - **Before the proofs:** splitting the file into lines, also on a failing disk. The reason and the line number in a refusal, and the order of regions that have the same range.
 - **After them:** putting the text on the screen. Generated regions go from their records to the screen, with addresses up to the top of memory, every permission and both kinds of hole, in both forms. Those tests check the rows, the lines with the totals, and that scrolling up or down, by a row or a page, shows every row of a long region whole. Others check that both screens say so when the terminal is too short.
-- **Beside them:** the search, what each key does, the exit codes, and lining up the columns.
+- **Beside them:** the search, what each key does, keys that are typed during the loading, where a filter leaves the selection, the exit codes, and lining up the columns. So are cutting and wrapping long names, and that they never hide a row.
 
 ## What's checked at run time
 The screen's code isn't proved free of panics. An index or an address that's out of range there would panic, and wouldn't be drawn as a wrong number.
