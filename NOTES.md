@@ -16,6 +16,11 @@ None.
 10. The time to open a region goes by its rows and the guest's entries, however large it is and however often it maps the same memory.
 11. No record is ever silently taken as part of a comment or a name because of a CR.
 12. A long name never hides the rows. At any size of terminal, I can reach the rows that I could with a short one.
+13. A lookup lists every hit that the tables and regions give, once each, and no other.
+14. A hit's addresses and effective permissions agree with the row that Enter selects.
+15. Every region shows the same runs, holes and totals, however I reach it.
+16. What a hit lacks is never shown as a number or as `---`, and from 44 columns up no address or offset is cut.
+17. A lookup's time goes by the numbers of entries, regions and hits, and never by two of those multiplied, or by a region's size.
 
 ## Other rules
 - A snapshot holds each stage's leaf entries, for 4K pages and one guest address space. Whatever writes it has to fold the upper levels' permissions into the leaves.
@@ -27,13 +32,18 @@ None.
 - A page that both stages map is in a run even if they have no permission in common. It shows `---`.
 - A region that begins or ends inside a page shows that whole page.
 - Regions that begin at the same address are ordered with the larger first, and then as in the file. Jumping stops at the first and last regions, and ignores the search.
-- A search ignores case unless it has a capital letter. An empty one lists every region by address.
+- A search by name ignores case unless it has a capital letter. An empty one lists every region by address.
+- A search is a lookup only if `gva:`, `gpa:` or `hpa:` is its very start. With a space in front it's by name, which is how to find a region whose name begins like that.
+- An address may have any number of leading zeros, since it's the value that has to fit in 64 bits. It can't have a sign, or a space or `_` inside it.
+- The three prefixes are named in the line under the search, when the search is empty or no name matches. That costs the list no row.
+- No lookup is refused for its number of hits. Keys wait until it's done.
+- A hit that both stages map shows `---` if they have no permission in common, as its run does.
 - Keys that are typed while the snapshot loads take effect once it has. The terminal sends such an Enter as Ctrl-J, so Ctrl-J opens a region too. They all arrive together, so an Esc among them is read as Alt with the next key.
 - A filter acts on the open region's runs, and not on the list of regions. It hides the holes. It lasts through a jump, and is cleared by going back to the search. The totals above it are always for the whole region.
 - A new filter keeps the selection on its row, or moves it to the next that's shown, or else to the last. A filter that shows no rows keeps my place for the next one. A jump starts at the top.
 - If the table is too wide for the terminal, each run or hole takes three lines. Any address fits in 44 columns, and a line that doesn't fit, unless it's a name, ends in `…`.
 - A cut name's start and end share the room about equally. No character is split, and the neighbors' arrows and the matched letters that remain still show. A tab in a cut name counts as 8 columns.
 - The full name is broken wherever a line is full, even inside a word, and a tab in it shows as one space. Its lines need room for a whole row below them even while the filter shows none.
-- If there's no room for all of a row's lines, either screen says that the terminal is too short. Enter, Esc, typing, jumping and filtering still work then, but the selection doesn't move.
+- If there's no room for all of a row's lines, or for one hit and its details, either screen says that the terminal is too short. Enter, Esc, typing, jumping and filtering still work then, but the selection doesn't move.
 - Standard input has to be the terminal. A snapshot can come from another program as `<(zcat vm.snap.gz)`, but not through `/dev/stdin`.
 - The exit code is 0 after quitting, 130 after Ctrl-C, 2 for a wrong command line, 1 if the snapshot or the terminal can't be used, and 102 if the program is refused more memory. A refused snapshot's message has the line's number.
