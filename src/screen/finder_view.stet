@@ -1,9 +1,11 @@
-// The first screen: a query, and the regions that match it.
+// The first screen: a query, and the regions or hits that it finds.
+import snapshot { Snapshot }
 import extra/fuzzy
 import extra/term_ui as ui
 import extra/tui { Style, StyledRange }
 import snapshot/region { Region }
 import ./finder { Finder }
+import ./hit_view
 import ./key_help
 import ./name_text
 import ./notation
@@ -18,16 +20,21 @@ const columns = [
 ]
 
 // Returns the index of a region, when the user opens it.
-internal fn show(regions: [Region], edit finder: Finder) -> Size? {
+internal fn show(snapshot: Snapshot, edit finder: Finder) -> Size? {
   var is_entered = false
   ui.panel("Find a region", height: :fill, () => {
-    is_entered = query_line(regions, edit finder)
+    is_entered = query_line(snapshot, edit finder)
     ui.separator()
-    ui.with_size((_, lines) => match_list(regions, edit finder, lines))
+    ui.with_size((_, lines) => match finder.found {
+      :matches(matches) =>
+        match_list(snapshot.regions, matches, finder.query, edit finder.selected, lines)
+      :hits(hits) => hit_view.show(snapshot, hits, edit finder.selected, lines)
+      :bad_address => room.say("Expected a 64-bit hexadecimal address.", lines)
+    })
   })
 
   if ui.is_pressed(:escape) {
-    if finder.query.is_empty() { ui.quit() } else { finder.search("") }
+    if finder.query.is_empty() { ui.quit() } else { finder.search(snapshot, "") }
   }
 
   key_help.show([
@@ -39,37 +46,42 @@ internal fn show(regions: [Region], edit finder: Finder) -> Size? {
 }
 
 // Returns true at Enter.
-fn query_line(regions: [Region], edit finder: Finder) -> Bool {
+fn query_line(snapshot: Snapshot, edit finder: Finder) -> Bool {
   var is_entered = false
   ui.row(gap: 1, () => {
     ui.label(">", style: ui.theme().focus)
     var query = copy finder.query
     is_entered = ui.text_input("query", edit query, placeholder: "part of a name")
-    finder.search(query)
-    ui.label("{finder.matches.size}/{regions.size}", style: ui.theme().muted)
+    finder.search(snapshot, query)
+    count = match finder.found {
+      :matches(matches) => "{matches.size}/{snapshot.regions.size}"
+      :hits(hits) => hits.size.with_noun("hit")
+      :bad_address => "0 hits"
+    }
+
+    ui.label(count, style: ui.theme().muted)
   })
 
   // The terminal is in line mode while the snapshot loads, and sends Enter as LF, which is Ctrl-J.
   ui.is_pressed(:char('j'), mods: :ctrl) or is_entered
 }
 
-fn match_list(regions: [Region], edit finder: Finder, lines: Size) {
-  // The table needs a line for its heading too.
-  lines_needed = if finder.matches.is_empty() { 1 } else { 2 }
-  if lines < lines_needed { return room.say_too_short(lines) }
-  if regions.is_empty() { return ui.text("This snapshot has no regions.") }
-  if finder.matches.is_empty() { return ui.text("No region's name matches.") }
+fn match_list(regions: [Region], matches: [Size], typed: Str, edit selected: Size, lines: Size) {
+  if regions.is_empty() { return room.say("This snapshot has no regions.", lines) }
+  if matches.is_empty() { return room.say("No region's name matches.", lines) }
 
-  query = fuzzy.query(finder.query)
-  count = finder.matches.size
-  finder.selected = ui.table_list(
+  // The table needs a line for its heading too.
+  if lines < 2 { return room.say_too_short(lines) }
+
+  query = fuzzy.query(typed)
+  selected = ui.table_list(
     "matches",
     columns,
-    count,
-    finder.selected,
+    matches.size,
+    selected,
     takes_focus: false,
     (row, column) => {
-      region = regions[finder.matches[row]]
+      region = regions[matches[row]]
       match column {
         0 => ui.with_size(height: :fixed(1), (width, _) => {
           ui.styled_text(highlighted(region.name, query, width), wraps: false)

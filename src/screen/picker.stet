@@ -23,7 +23,7 @@ pub fn Picker.show(edit self) {
     inspector_view.show(@snapshot, edit open)
     if ui.is_pressed(:escape) { @inspector = none }
     if ui.is_pressed(:char('q')) { ui.quit() }
-  } else if finder_view.show(@snapshot.regions, edit @finder) is some(chosen) {
+  } else if finder_view.show(@snapshot, edit @finder) is some(chosen) {
     @inspector = Inspector(@snapshot, chosen)
   }
 }
