@@ -1,10 +1,14 @@
 // Writes what the screen says of a hit.
-import translation/route { Route }
+import snapshot { Snapshot }
+import translation/lookup { Hit }
+import translation/route { Route, Target }
 
 // Stands for what a hit lacks, which mustn't look like a number or like `---`.
 const lacking = "-"
 
 const digits = 16
+
+internal const detail_lines = 5
 
 internal fn virtual(route: Route) -> Text {
   match route {
@@ -18,3 +22,30 @@ internal fn effective_permissions(route: Route) -> Text {
   allowed = route.permissions() else return "hole"
   allowed.letters()
 }
+
+// Each line has a label and a value, and no value is wider than 19 columns.
+internal fn details(snapshot: Snapshot, hit: Hit) -> [(Str, Text); detail_lines] {
+  route = hit.route(snapshot)
+  (guest_physical, host_physical, guest, host): (Text, Text, Target?, Target?) = match route {
+    :mapped(_, guest, host) => (guest.address.hex(digits), backing(host), guest, host)
+    :not_mapped(_) => ("not mapped", lacking, none, none)
+    :physical_only(address, host) => (address.hex(digits), backing(host), none, host)
+  }
+
+  [
+    ("Offset", offset(snapshot, hit)),
+    ("Guest virtual", virtual(route)),
+    ("Guest physical", guest_physical),
+    ("Host physical", host_physical),
+    ("Permissions", "guest {own_permissions(guest)}  host {own_permissions(host)}"),
+  ]
+}
+
+fn offset(snapshot: Snapshot, hit: Hit) -> Text {
+  :in_region(address, index) = hit else return lacking
+  "0x{(address - snapshot.regions[index].first).hex(1)}"
+}
+
+fn backing(host: Target?) -> Text { host?.address.hex(digits) else "not backed" }
+
+fn own_permissions(stage: Target?) -> Text { stage?.permissions.letters() else lacking }

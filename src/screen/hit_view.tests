@@ -1,5 +1,7 @@
 // These tests look up addresses, and read the screen.
 import extra/tui { Frame }
+import translation/lookup { Space }
+import translation/small_guest { ModelHit, SmallGuest, offsets, pages }
 import ./driving { Driver, down, escape, lines, selection }
 
 const example: Str = embed "../../examples/linux-guest.snap"
@@ -13,6 +15,17 @@ fn listed(frame: Frame) -> List<Text> {
   copy lines(frame)[4..].split_where(line => line == "" or line.starts_with("─"))[0]
 }
 
+// Returns the lines between the last separator and the border.
+fn details(frame: Frame) -> List<Text> { copy lines(frame)[frame.rows - 7..frame.rows - 2] }
+
+const driver_details: List<Text> = [
+  "Offset 0x5a10",
+  "Guest virtual ffffffffc0105a10",
+  "Guest physical 0000000006200a10",
+  "Host physical 00000002c9600a10",
+  "Permissions guest rw- host r-x",
+]
+
 const driver_hit = "e1000e driver ffffffffc0105a10 r--"
 
 test "a guest-virtual address finds its region, however it's spelled" {
@@ -20,6 +33,7 @@ test "a guest-virtual address finds its region, however it's spelled" {
   var driver = drive()
   frame = driver.press(typed)
   expect lines(frame)[1] == "> {typed} 1 hit" and listed(frame) == [driver_hit]
+  expect details(frame) == driver_details
 }
 
 test "a physical address finds everyone who shares its page" {
@@ -27,6 +41,8 @@ test "a physical address finds everyone who shares its page" {
   frame = driver.press(each("hpa:2c9600a10", "gpa:6200a10"))
   expect lines(frame)[1].ends_with(" 2 hits")
   expect listed(frame) == ["kernel direct map ffff888006200a10 r--", driver_hit]
+  expect details(frame)[0..2] == ["Offset 0x6200a10", "Guest virtual ffff888006200a10"]
+  expect details(driver.press(down)) == driver_details
 }
 
 test "a region holds its exact bytes, and the smaller one comes first" {
@@ -79,4 +95,132 @@ test "a hit's long name loses its middle, and leaves the rest of its line whole"
   [name, "0000000000000010", "hole"] =
     selection(driver.press("gva:10")).words().list() else panic("a column is lost")
   expect name.starts_with("start界") and name.count("…") == 1 and name.ends_with("界finish")
+}
+
+test "each region that holds a byte has its own offset, and the same route" {
+  var driver = drive()
+  (pool, heap) = (details(driver.press("gva:55d0c1a02f40")), details(driver.press(down)))
+  expect pool[0] == "Offset 0x0" and heap[0] == "Offset 0x2f40" and pool[1..] == heap[1..]
+  expect pool[2..4] == ["Guest physical 0000000009002f40", "Host physical 00000002cc402f40"]
+}
+
+// Returns the details without their labels.
+fn values(frame: Frame) -> Text {
+  labels = ["Offset ", "Guest virtual ", "Guest physical ", "Host physical ", "Permissions "]
+  shown = details(frame)
+  List
+    .filled_by(5, at => shown[at].strip_prefix(labels[at]) else panic("a label is lost"))
+    .join(", ")
+}
+
+test "the details say what a hit lacks" {
+  (typed, expected) = each(
+    ("gpa:febc0008", "0x8, ffffc90000400008, 00000000febc0008, not backed, guest rw- host -"),
+    ("gva:ffffffffc0106000", "0x6000, ffffffffc0106000, not mapped, -, guest - host -"),
+    ("gva:10", "-, 0000000000000010, not mapped, -, guest - host -"),
+    ("gpa:20000000", "-, -, 0000000020000000, not backed, guest - host -"),
+  )
+  var driver = drive()
+  expect values(driver.press(typed)) == expected
+}
+
+const shared_page = """
+  region 0x1000 8K a
+  guest 0x1000 0x5000 4K rw-
+  guest 0x2000 0x5000 4K r--
+  guest 0x8000 0x6000 4K r-x
+  host 0x4000 0x9000 4K rw-
+  host 0x5000 0x9000 4K rwx
+  host 0x6000 0x9000 4K r--
+  """
+
+test "a host page that's shared at both stages has every route, in order" {
+  var driver = Driver(shared_page, 80, 24)
+  expect listed(driver.press("hpa:9abc")) == [
+    "a 0000000000001abc rw-",
+    "a 0000000000002abc r--",
+    "no region 0000000000008abc r--",
+    "no virtual address - -",
+  ]
+  expect ["", down, down, down].map(key => values(driver.press(key))) == [
+    "0xabc, 0000000000001abc, 0000000000005abc, 0000000000009abc, guest rw- host rwx",
+    "0x1abc, 0000000000002abc, 0000000000005abc, 0000000000009abc, guest r-- host rwx",
+    "-, 0000000000008abc, 0000000000006abc, 0000000000009abc, guest r-x host r--",
+    "-, -, 0000000000004abc, 0000000000009abc, guest - host rw-",
+  ]
+}
+
+test "at any height, a hit and all of its details show, or else the screen is too short" {
+  (columns, height) = (each(44, 80), each(1..=16))
+  var driver = drive(columns)
+  _ = driver.press("gpa:6200a10{down}")
+  driver.session.resize((columns, height))
+  frame = driver.press("")
+  expect frame.text().contains("The terminal is too short.") == (height < 13)
+  if height >= 13 {
+    expect selection(frame) == driver_hit and details(frame) == driver_details
+  }
+
+  // Nothing is lost when there's room again.
+  driver.session.resize((columns, 13))
+  expect selection(driver.press("")) == driver_hit
+}
+
+fn hex_or(address: u64?, lacking: Str) -> Text { address?.hex(16) else lacking }
+
+fn expected_permissions(hit: ModelHit) -> Text {
+  if hit.virtual is none { return "-" }
+  (some(guest), some(host)) = (hit.guest, hit.host) else return "hole"
+  guest.letters.char_list()
+    .map(c => if host.letters.contains("{c}") { "{c}" } else { "-" })
+    .join("")
+}
+
+fn expected_line(hit: ModelHit) -> Text {
+  name = hit.region?.name else if hit.virtual is none { "no virtual address" } else { "no region" }
+  "{name} {hex_or(hit.virtual, "-")} {expected_permissions(hit)}"
+}
+
+fn expected_values(hit: ModelHit) -> Text {
+  var offset = "-"
+  if (hit.region, hit.virtual) is (some(region), some(virtual)) {
+    offset = "0x{(virtual - region.first).hex(1)}"
+  }
+
+  [
+    offset,
+    hex_or(hit.virtual, "-"),
+    hex_or(hit.physical, "not mapped"),
+    hex_or(hit.host?.address, if hit.physical is none { "-" } else { "not backed" }),
+    "guest {hit.guest?.letters else "-"} host {hit.host?.letters else "-"}",
+  ].join(", ")
+}
+
+type Columns = Int where 44 <= it <= 100
+type Height = Int where 13 <= it <= 20
+type Page = Int where 0 <= it < pages
+type OffsetIndex = Int where 0 <= it < 4
+
+data Lookup { small: SmallGuest, space: Space, page: Page, offset_index: OffsetIndex }
+
+fn Lookup.typed(self) -> Text {
+  address = @small.address(@space, @page, offsets[@offset_index])
+  "{["gva", "gpa", "hpa"][Int(@space)]}:{address.hex(1)}"
+}
+
+fn Lookup.hits(self) -> List<ModelHit> { @small.hits(@space, @page, offsets[@offset_index]) }
+
+test "Down goes through just the model's hits, each with its whole line and details" (
+  drawn: Lookup,
+  columns: Columns,
+  height: Height,
+) {
+  var driver = Driver(drawn.small.records(), columns, height)
+  var frame = driver.press(drawn.typed())
+  hits = drawn.hits()
+  expect lines(frame)[1] == "> {drawn.typed()} {hits.size.with_noun("hit")}"
+  for hit in hits {
+    expect selection(frame) == expected_line(hit) and values(frame) == expected_values(hit)
+    frame = driver.press(down)
+  }
 }
