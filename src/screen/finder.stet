@@ -10,6 +10,9 @@ internal type Found =
   | hits(List<Hit>)
   | bad_address
 
+// A region to open, and the guest-virtual address to open it at.
+internal data Choice { region_index: Size, address: u64 }
+
 internal type Finder {
   pub readonly query: Text,
   pub readonly found: Found,
@@ -35,10 +38,19 @@ internal fn Finder.search(edit self, snapshot: Snapshot, typed: Str) {
   @selected = 0
 }
 
-// Returns the index of the selected region, or none if nothing matches.
-internal fn Finder.choice(self) -> Size? {
-  :matches(matches) = @found else return none
-  matches.get(@selected)
+// Returns none if nothing is listed, or if the selected hit has no region.
+internal fn Finder.choice(self, regions: [Region]) -> Choice? {
+  match @found {
+    :matches(matches) => {
+      region_index = try matches.get(@selected)
+      Choice { region_index, address: regions[region_index].first }
+    }
+    :hits(hits) => {
+      :in_region(address, region_index) = try hits.get(@selected) else return none
+      Choice { region_index, address }
+    }
+    :bad_address => none
+  }
 }
 
 fn ranked(names: [Text], typed: Str) -> List<Size> {

@@ -4,7 +4,7 @@ import extra/fuzzy
 import extra/term_ui as ui
 import extra/tui { Style, StyledRange }
 import snapshot/region { Region }
-import ./finder { Finder }
+import ./finder { Choice, Finder }
 import ./hit_view
 import ./key_help
 import ./name_text
@@ -19,8 +19,8 @@ const columns = [
   ui.TableColumn { title: "Size", width: :fit, align: :right },
 ]
 
-// Returns the index of a region, when the user opens it.
-internal fn show(snapshot: Snapshot, edit finder: Finder) -> Size? {
+// Returns what the user opens, at Enter.
+internal fn show(snapshot: Snapshot, edit finder: Finder) -> Choice? {
   var is_entered = false
   ui.panel("Find a region", height: :fill, () => {
     is_entered = query_line(snapshot, edit finder)
@@ -42,7 +42,7 @@ internal fn show(snapshot: Snapshot, edit finder: Finder) -> Size? {
     ("enter", "open"),
     ("esc", if finder.query.is_empty() { "quit" } else { "clear" }),
   ])
-  if is_entered { finder.choice() } else { none }
+  if is_entered { finder.choice(snapshot.regions) } else { none }
 }
 
 // Returns true at Enter.

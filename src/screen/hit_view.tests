@@ -2,7 +2,7 @@
 import extra/tui { Frame }
 import translation/lookup { Space }
 import translation/small_guest { ModelHit, SmallGuest, offsets, pages }
-import ./driving { Driver, down, escape, lines, selection }
+import ./driving { Driver, down, escape, left, lines, page_down, right, selection }
 
 const example: Str = embed "../../examples/linux-guest.snap"
 
@@ -221,6 +221,125 @@ test "Down goes through just the model's hits, each with its whole line and deta
   expect lines(frame)[1] == "> {drawn.typed()} {hits.size.with_noun("hit")}"
   for hit in hits {
     expect selection(frame) == expected_line(hit) and values(frame) == expected_values(hit)
+    frame = driver.press(down)
+  }
+}
+
+const driver_row = "ffffffffc0105000 4K 06200000-06200fff 2c9600000-2c9600fff r--"
+
+test "Enter opens a hit's region at the run or hole that holds its address" {
+  (typed, row) = each(
+    ("gva:0xffffffffc0105a10", driver_row),
+    ("gva:ffffffffc0106000", "ffffffffc0106000 4K not mapped - hole"),
+    ("gpa:c100fff{down}", "ffffffffc0107000 4K 0c100000-0c100fff not backed hole"),
+    ("e1drv", "ffffffffc0100000 12K 06000000-06002fff 2c9400000-2c9402fff r-x"),
+  )
+  var driver = drive()
+
+  // An Enter that was typed during the loading arrives as LF.
+  frame = driver.press(typed + each("\r", "\n"))
+  expect lines(frame)[0].starts_with("╭ e1000e driver ") and selection(frame) == row
+}
+
+test "Enter does nothing on a hit without a region" {
+  var driver = drive()
+  before = driver.press(each("gva:10", "gpa:20000000", "hpa:0")).text()
+  expect driver.press("\r").text() == before
+}
+
+test "Esc returns to the same search and hit, even after a jump" {
+  var driver = drive()
+  before = driver.press("{each("hpa:2c9600a10", "GPA: 6200a10")}{down}").text()
+  expect selection(driver.press("\r")) == driver_row
+  expect lines(driver.press(right))[0].starts_with("╭ virtio_balloon driver ")
+  frame = driver.press(escape)
+  expect frame.text() == before and selection(frame) == driver_hit
+}
+
+test "filters and jumps go on from a hit's row, and the next Enter has no filter" {
+  var driver = drive()
+  expect selection(driver.press("gva:ffffffffc0105a10\rr")) == driver_row
+  expect lines(driver.press("r")).has("No run has these permissions.")
+  expect selection(driver.press("a")) == driver_row
+  expect selection(driver.press("x{right}{left}")).starts_with("ffffffffc0100000")
+  _ = driver.press(escape)
+  frame = driver.press("\r")
+  expect selection(frame) == driver_row and not frame.text().contains("Showing")
+}
+
+test "a hit can be opened while the terminal is too short" {
+  var driver = drive(height: each(1, 8, 12))
+  _ = driver.press("gva:ffffffffc0105a10\r")
+  driver.session.resize((80, 10))
+  expect selection(driver.press("")) == driver_row
+}
+
+test "a hit deep in a long region is whole at 44 columns, and so is its row" {
+  var records = "region 0xffff888000000000 4000K {each("long", "long".repeat(20))}"
+  for page in 0..1000 {
+    physical = "0xa000000000{(2 * page).hex(3)}000"
+    records.add("\nguest 0xffff888000{page.hex(3)}000 {physical} 4K rw-")
+    records.add("\nhost {physical} 0xb000000000{page.hex(3)}000 4K rwx")
+  }
+
+  var driver = Driver(records, 44, 20)
+  expect values(driver.press("gva:ffff888000383008"))
+    == "0x383008, ffff888000383008, a000000000706008, b000000000383008, guest rw- host rwx"
+  expect selection(driver.press("\r")).lines() == [
+    "ffff888000383000 4K rw-",
+    "guest a000000000706000-a000000000706fff",
+    "host b000000000383000-b000000000383fff",
+  ]
+}
+
+test "Esc brings a hit far down a long list back into sight" {
+  var records = "region 0x0 1M all"
+  for page in 0..200 { records.add("\nguest 0x{page.hex(1)}000 0x0 4K r--") }
+  var driver = Driver(records, 80, 24)
+  before = driver.press("gpa:1{page_down.repeat(8)}")
+  expect not selection(before).contains("0000000000000001")
+  _ = driver.press("\r")
+  after = driver.press(escape)
+  expect selection(after) == selection(before) and details(after) == details(before)
+}
+
+fn number(digits: Str) -> u64 {
+  digits.bytes.parse_digits_u64(16) else panic("{digits} isn't hex")
+}
+
+// Checks a row of the wide table against a hit's line and details.
+fn expect_row_agrees(row: Str, line: Str, shown: [Text]) {
+  cells = row.replace("not ", "not_")
+  [first, size, guest, host, allowed] = cells.words().list() else panic("{row} isn't a row")
+  into_row = number(shown[1].last_bytes(16)) - number(first)
+  expect into_row < 1024 * (size.trim_suffix("K").to_u64() else panic("{size} isn't in K"))
+  expect line.ends_with(" {allowed}")
+  for (cell, detail) in [(guest, shown[2]), (host, shown[3])] {
+    if cell.cut('-') is (start, some(_)) and start != "" {
+      expect number(detail.last_bytes(16)) == number(start) + into_row
+    } else {
+      expect detail.ends_with(" {cell.replace("_", " ")}")
+    }
+  }
+}
+
+test "each hit agrees with the row that Enter selects, in the region that its name opens" (
+  drawn: Lookup,
+) {
+  records = drawn.small.records()
+  var driver = Driver(records, 110, 20)
+  var frame = driver.press(drawn.typed())
+  for hit in drawn.hits() {
+    opened = driver.press("\r")
+    if hit.region is some(region) {
+      var by_name = Driver(records, 110, 20)
+      expect opened.text() == by_name.press("{region.name}\r").text()
+      expect_row_agrees(selection(opened), selection(frame), details(frame))
+      expect selection(driver.press(escape)) == selection(frame)
+    } else {
+      expect opened.text() == frame.text()
+    }
+
     frame = driver.press(down)
   }
 }

@@ -1,7 +1,7 @@
 // The region that's open, and the filter on it. This knows nothing about drawing or keys.
 import snapshot { Snapshot }
 import translation
-import snapshot/page_table { Page }
+import snapshot/page_table { Page, page_of }
 import snapshot/region { Region }
 import translation/filter { Filter }
 import translation/rules { describes, host_frame_for }
@@ -66,6 +66,13 @@ internal fn Inspector.new(
     rows,
     spans,
   }
+}
+
+// Opens a region with no filter, and selects the run or hole that holds one of its bytes.
+internal fn Inspector.at(snapshot: Snapshot, region_index: Size, address: u64) -> Inspector {
+  var inspector = Inspector(snapshot, region_index)
+  inspector.selected = inspector.rows.partition_point(span => span.end <= page_of(address))
+  inspector
 }
 
 // The selection stays on its span, or goes to the next one that's still shown, or else the last.

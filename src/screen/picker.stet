@@ -24,6 +24,6 @@ pub fn Picker.show(edit self) {
     if ui.is_pressed(:escape) { @inspector = none }
     if ui.is_pressed(:char('q')) { ui.quit() }
   } else if finder_view.show(@snapshot, edit @finder) is some(chosen) {
-    @inspector = Inspector(@snapshot, chosen)
+    @inspector = Inspector.at(@snapshot, chosen.region_index, chosen.address)
   }
 }
