@@ -24,7 +24,7 @@ internal fn show(snapshot: Snapshot, edit finder: Finder) -> Choice? {
   var is_entered = false
   ui.panel("Find a region", height: :fill, () => {
     is_entered = query_line(snapshot, edit finder)
-    ui.separator()
+    if needs_hint(finder) { address_hint() } else { ui.separator() }
     ui.with_size((_, lines) => match finder.found {
       :matches(matches) =>
         match_list(snapshot.regions, matches, finder.query, edit finder.selected, lines)
@@ -64,6 +64,18 @@ fn query_line(snapshot: Snapshot, edit finder: Finder) -> Bool {
 
   // The terminal is in line mode while the snapshot loads, and sends Enter as LF, which is Ctrl-J.
   ui.is_pressed(:char('j'), mods: :ctrl) or is_entered
+}
+
+fn needs_hint(finder: Finder) -> Bool {
+  finder.query.is_empty() or finder.found is :matches(matches) and matches.is_empty()
+}
+
+// This shares the separator's line, so that it costs the list no row.
+fn address_hint() {
+  ui.row(gap: 1, () => {
+    ui.label("─ or gva:, gpa: or hpa: and an address", style: ui.theme().muted)
+    ui.column(width: :fill, () => ui.separator())
+  })
 }
 
 fn match_list(regions: [Region], matches: [Size], typed: Str, edit selected: Size, lines: Size) {
