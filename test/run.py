@@ -1,5 +1,5 @@
 #!/usr/bin/env python3
-"""Types into the built program, $PROGRAM, on a pseudo-terminal: the example, and a large snapshot."""
+"""Types into the built program, $PROGRAM, on a pseudo-terminal: the example, and large snapshots."""
 import fcntl
 import os
 import pty
@@ -8,6 +8,7 @@ import select
 import struct
 import subprocess
 import termios
+import time
 from pathlib import Path
 
 EXAMPLE = Path(__file__).resolve().parent.parent / "examples" / "linux-guest.snap"
@@ -21,7 +22,9 @@ def wait_for(keyboard, expected):
 
 
 def play(snapshot, steps, while_loading=lambda keyboard: None):
-    """Types each step's keys and waits for its text. Then it quits from the open region."""
+    """Types each step's keys and waits for its text. Then it quits from the open region, and
+    returns how many seconds each step took."""
+    seconds = []
     keyboard, terminal = pty.openpty()
     fcntl.ioctl(terminal, termios.TIOCSWINSZ, struct.pack("4H", 24, 80, 0, 0))
     program = subprocess.Popen([os.environ["PROGRAM"], snapshot], stdin=terminal, stdout=terminal)
@@ -29,8 +32,10 @@ def play(snapshot, steps, while_loading=lambda keyboard: None):
     try:
         while_loading(keyboard)
         for keys, expected in steps:
+            start = time.monotonic()
             os.write(keyboard, keys.encode())
             wait_for(keyboard, expected)
+            seconds.append(time.monotonic() - start)
 
         os.write(keyboard, b"q")
         try:
@@ -39,6 +44,7 @@ def play(snapshot, steps, while_loading=lambda keyboard: None):
         except OSError:
             pass  # On Linux, this is how a read says that the program has closed the terminal.
         assert program.wait(10) == 0
+        return seconds
     finally:
         program.kill()
         os.close(keyboard)
@@ -68,6 +74,17 @@ def write_large(path, pages, regions):
         file.write("end\n")
 
 
+def write_zero_page(path, pages):
+    """Each page is a region with a frame of its own, and the host maps every frame to 0x7000."""
+    with open(path, "w") as file:
+        file.write("guest-snapshot 1\n")
+        for page in range(pages):
+            virtual, frame = 0x7F0000000000 + page * 8192, (pages - page) * 4096
+            file.write(f"region {virtual:#x} 4K page {page}\n")
+            file.write(f"guest {virtual:#x} {frame:#x} 4K rw-\nhost {frame:#x} 0x7000 4K r--\n")
+        file.write("end\n")
+
+
 play(EXAMPLE, [
     ("", "virtio_balloon driver"),
     ("e1drv\r", "ffffffffc0105000    4K  06200000-06200fff  2c9600000-2c9600fff  r--"),
@@ -81,7 +98,18 @@ play("pipe.snap", [("", "ffffffffc0100000-ffffffffc0107fff")], type_and_then_fil
 write_large("large.snap", pages=1 << 20, regions=100_000)
 play("large.snap", [
     ("", "100001/100001"),
-    ("whole\r", "1,048,576 runs, 0 holes, 1,048,576 of 1,048,576 pages mapped"),
+    ("hpa:ce622123", "Guest virtual   ffff8880fffff123"),
+    ("\x15whole\r", "1,048,576 runs, 0 holes, 1,048,576 of 1,048,576 pages mapped"),
     ("w", "Showing 524,288 of 1,048,576 runs: writable"),
     ("\x1b[Fn", "ffff888000000000-ffff888000000fff"),
 ])
+
+write_zero_page("zero.snap", pages=200_000)
+_, lookup, moves, _ = play("zero.snap", [
+    ("", "200000/200000"),
+    ("hpa:7123", "200,000 hits"),
+    ("\x1b[B" * 100, "Guest virtual   00007f00000c8123"),
+    ("\r", "00007f00000c8000    4K  30cdc000-30cdcfff  00007000-00007fff  r--"),
+])
+assert lookup < 2, f"the lookup took {lookup:.1f} s"
+assert moves < 2, f"a hundred moves took {moves:.1f} s"
