@@ -4,7 +4,9 @@ import translation
 import snapshot/page_table { Page, page_of }
 import snapshot/region { Region }
 import translation/filter { Filter }
-import translation/rules { describes, host_frame_for }
+import translation/hit_rules { agrees, holds }
+import translation/lookup { Hit }
+import translation/rules { describes, host_frame_for, includes }
 import translation/span { Span }
 import ./span_table { Layout }
 
@@ -70,8 +72,23 @@ internal fn Inspector.new(
 
 // Opens a region with no filter, and selects the run or hole that holds one of its bytes.
 internal fn Inspector.at(snapshot: Snapshot, region_index: Size, address: u64) -> Inspector {
+  require region_index < snapshot.regions.size
+  claim is_true_to(result, snapshot) and result.region_index == region_index
+  claim result.filter.is_clear() and result.rows == result.spans
+
+  // What the search showed of the hit is what the selected row says.
+  claim if holds(snapshot.regions[region_index], address) {
+    route = Hit.in_region(address, region_index).route(snapshot)
+    result.rows.get(result.selected) is some(row) and agrees(row, route, route.permissions())
+  }
+
   var inspector = Inspector(snapshot, region_index)
+  proof clear_filter_keeps_all(inspector.filter, inspector.spans)
   inspector.selected = inspector.rows.partition_point(span => span.end <= page_of(address))
+  proof if holds(snapshot.regions[region_index], address) {
+    route_agrees(snapshot, region_index, address, inspector.rows[inspector.selected])
+  }
+
   inspector
 }
 
@@ -137,5 +154,19 @@ proof fn spans_add_up(spans: [Span], snapshot: Snapshot) {
     range_list_join(spans[0].first, last.first, last.end)
     prove range_list(last.first, last.end).count(page => host_frame_for(snapshot, page) is not none)
       == if last.backing is :run(_, _, _) { last.pages() } else { 0 }
+  }
+}
+
+proof fn clear_filter_keeps_all(filter: Filter, spans: [Span]) {
+  require filter == Filter {}
+  claim spans.filter(span => filter.keeps(span)) == spans
+}
+
+// Routes and rows are worked out apart, but both say what the tables do.
+proof fn route_agrees(snapshot: Snapshot, region_index: Size, address: u64, row: Span) {
+  require includes(row, address / 4096) and describes(row, snapshot, address / 4096)
+  claim {
+    route = Hit.in_region(address, region_index).route(snapshot)
+    agrees(row, route, route.permissions())
   }
 }

@@ -5,6 +5,7 @@ pub module
 import snapshot { Snapshot }
 import snapshot/page_table { PageTable, page_of }
 import snapshot/region { Region }
+import ./hit_rules { is_route_of }
 import ./route { Route, same_byte_in, target_of }
 
 pub type Space = guest_virtual | guest_physical | host_physical
@@ -16,6 +17,8 @@ pub type Hit =
   | no_virtual(physical: u64)
 
 pub fn Hit.route(self, snapshot: Snapshot) -> Route {
+  claim is_route_of(result, snapshot, self)
+
   match self {
     :in_region(virtual, _) | :no_region(virtual) => route.from_virtual(snapshot, virtual)
     :no_virtual(physical) => route.from_physical(snapshot, physical)

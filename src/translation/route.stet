@@ -4,6 +4,7 @@ pub module
 import snapshot { Snapshot }
 import snapshot/page_table { Page, PageTable, page_bytes, page_of }
 import snapshot/permissions { Permissions }
+import ./hit_rules { is_target }
 
 // Where one stage takes a byte, and what that stage allows.
 pub data Target { address: u64, permissions: Permissions }
@@ -30,6 +31,8 @@ pub fn Route.permissions(self) -> Permissions? {
 }
 
 internal fn target_of(table: PageTable, address: u64) -> Target? {
+  claim is_target(result, table, address)
+
   page = page_of(address)
   :mapped(entry) = table.look_up(page) else return none
   Target {
