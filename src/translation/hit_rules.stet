@@ -6,7 +6,7 @@ import snapshot { Snapshot }
 import snapshot/page_table { PageTable, entry_for }
 import snapshot/permissions { Permissions }
 import snapshot/region { Region }
-import ./lookup { Hit }
+import ./lookup { Hit, Space }
 import ./route { Route, Target }
 import ./rules { frame_for, includes }
 import ./span { Span }
@@ -56,3 +56,60 @@ pub spec fn agrees(row: Span, route: Route, effective: Permissions?) -> Bool {
 }
 
 pub spec fn holds(region: Region, address: Int) -> Bool { region.first <= address <= region.last }
+
+spec fn reaches(snapshot: Snapshot, physical: Int, space: Space, address: Int) -> Bool {
+  match space {
+    :guest_virtual => false
+    :guest_physical => physical == address
+    :host_physical => byte_for(snapshot.host, physical) == address
+  }
+}
+
+// The route from this guest-virtual address goes through the address that was asked for.
+spec fn passes(snapshot: Snapshot, virtual: Int, space: Space, address: Int) -> Bool {
+  space is :guest_virtual and virtual == address
+    or byte_for(snapshot.guest, virtual) is some(physical)
+      and reaches(snapshot, physical, space, address)
+}
+
+// The hit names a region that holds its byte, or rightly says that none does.
+pub spec fn is_placed(hit: Hit, regions: [Region]) -> Bool {
+  match hit {
+    :in_region(virtual, index) => index < regions.size and holds(regions[index], virtual)
+    :no_region(virtual) => every region in regions { not holds(region, virtual) }
+    :no_virtual(_) => false
+  }
+}
+
+pub spec fn is_hit(hit: Hit, snapshot: Snapshot, space: Space, address: Int) -> Bool {
+  match hit {
+    :in_region(virtual, _) | :no_region(virtual) =>
+      passes(snapshot, virtual, space, address) and is_placed(hit, snapshot.regions)
+    :no_virtual(physical) => reaches(snapshot, physical, space, address)
+      and every virtual: u64 { byte_for(snapshot.guest, virtual) != physical }
+  }
+}
+
+// Of two regions with the same size, the one that's earlier in the list counts as the smaller.
+pub spec fn is_smaller(regions: [Region], index: Int, other_index: Int) -> Bool {
+  (some(one), some(other)) = (regions.get(index), regions.get(other_index)) else return false
+  difference = (one.last - one.first) - (other.last - other.first)
+  difference < 0 or difference == 0 and index < other_index
+}
+
+spec fn is_before(earlier: Hit, later: Hit, regions: [Region]) -> Bool {
+  match (earlier, later) {
+    (:no_virtual(one), :no_virtual(other)) => one < other
+    (:no_virtual(_), _) => false
+    (_, :no_virtual(_)) => true
+    (:in_region(one, index), :in_region(other, other_index)) if one == other =>
+      is_smaller(regions, index, other_index)
+    (:in_region(one, _) | :no_region(one), :in_region(other, _) | :no_region(other)) => one < other
+  }
+}
+
+pub spec fn are_in_order(hits: [Hit], regions: [Region]) -> Bool {
+  every later in 0..hits.size {
+    every earlier in 0..later { is_before(hits[earlier], hits[later], regions) }
+  }
+}

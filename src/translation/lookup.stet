@@ -2,11 +2,12 @@
 // It keeps no index, so that loading pays nothing for it.
 pub module
 
-import snapshot { Snapshot }
-import snapshot/page_table { PageTable, page_of }
+import snapshot { Snapshot, are_by_address }
+import snapshot/page_table { Entry, PageTable, covers, entry_for, page_of }
 import snapshot/region { Region }
-import ./hit_rules { is_route_of }
+import ./hit_rules { are_in_order, byte_for, is_hit, is_placed, is_route_of }
 import ./route { Route, same_byte_in, target_of }
+import ./sweep { Sweep }
 
 pub type Space = guest_virtual | guest_physical | host_physical
 
@@ -28,6 +29,14 @@ pub fn Hit.route(self, snapshot: Snapshot) -> Route {
 // Hits are in order of guest-virtual address, with the smaller region first. Those with no such
 // address come last, in order of guest-physical address.
 pub fn hits_at(snapshot: Snapshot, space: Space, address: u64) -> List<Hit> {
+  // Every hit is listed, once, and no other is. The parser is proved to put the regions in order.
+  claim if are_by_address(snapshot.regions) {
+    every hit: Hit { result.has(hit) == is_hit(hit, snapshot, space, address) }
+  }
+
+  claim if are_by_address(snapshot.regions) { result.all_distinct(hit => hit) }
+  claim if are_by_address(snapshot.regions) { are_in_order(result, snapshot.regions) }
+
   match space {
     :guest_virtual => virtual_hits(snapshot.regions, [address])
     :guest_physical => physical_hits(snapshot, [address])
@@ -35,8 +44,21 @@ pub fn hits_at(snapshot: Snapshot, space: Space, address: u64) -> List<Hit> {
   }
 }
 
-// The addresses ascend.
 fn physical_hits(snapshot: Snapshot, physicals: [u64]) -> List<Hit> {
+  proved require ascend(physicals)
+  claim if are_by_address(snapshot.regions) {
+    every hit: Hit {
+      result.has(hit) == match hit {
+        :in_region(virtual, _) | :no_region(virtual) =>
+          leads_to(snapshot.guest, virtual, physicals) and is_placed(hit, snapshot.regions)
+        :no_virtual(physical) => physicals.has(physical)
+          and every virtual: u64 { byte_for(snapshot.guest, virtual) != physical }
+      }
+    }
+  }
+
+  claim if are_by_address(snapshot.regions) { are_in_order(result, snapshot.regions) }
+
   virtuals = sources_of(snapshot.guest, physicals)
   reached = Set.of(virtuals.filter_map(virtual => target_of(snapshot.guest, virtual)?.address))
   var hits = virtual_hits(snapshot.regions, virtuals)
@@ -47,36 +69,91 @@ fn physical_hits(snapshot: Snapshot, physicals: [u64]) -> List<Hit> {
   hits
 }
 
-// Returns every address that the table maps to one of the targets. Both lists ascend.
+// Returns every address that the table maps to one of the targets.
 fn sources_of(table: PageTable, targets: [u64]) -> List<u64> {
+  proved require ascend(targets)
+  claim ascend(result)
+  claim every source: u64 { result.has(source) == leads_to(table, source, targets) }
+
   var sources = List<u64>()
-  for entry in table.entries {
-    end_frame = entry.frame + (entry.end - entry.first)
-    start = targets.partition_point(target => page_of(target) < entry.frame)
-    for target in targets[start..] {
-      if page_of(target) >= end_frame { break }
-      sources.push(same_byte_in(entry.first + (page_of(target) - entry.frame), target))
+  for at, entry in table.entries {
+    invariant ascend(sources)
+    invariant every source: u64 {
+      sources.has(source)
+        == (leads_to(table, source, targets)
+          and at > 0
+          and source / 4096 < table.entries[at - 1].end)
     }
+
+    prove every page in entry.first..entry.end { entry_for(table, page) == entry }
+    sources.append(sources_in(entry, targets))
   }
 
   sources
 }
 
-// The addresses ascend, as the regions do, so each region joins `holders` once and leaves once. For
-// as long as it stays, it gives a hit at each address.
+fn sources_in(entry: Entry, targets: [u64]) -> List<u64> {
+  proved require ascend(targets)
+  claim ascend(result)
+  claim every source: u64 {
+    result.has(source)
+      == (covers(entry, source / 4096)
+        and any target in targets { target == source + (entry.frame - entry.first) * 4096 })
+  }
+
+  end_frame = entry.frame + (entry.end - entry.first)
+  start = targets.partition_point(target => page_of(target) < entry.frame)
+  end = targets.partition_point(target => page_of(target) < end_frame)
+  targets[start..end].map(
+    target => same_byte_in(entry.first + (page_of(target) - entry.frame), target)
+  )
+}
+
 fn virtual_hits(regions: [Region], virtuals: [u64]) -> List<Hit> {
-  var hits = List<Hit>(), holders = List<Size>(), next = 0
-  for virtual in virtuals {
-    while next < regions.size and regions[next].first <= virtual {
-      holders.push(next)
-      next += 1
+  proved require ascend(virtuals)
+  claim if are_by_address(regions) {
+    every hit: Hit {
+      result.has(hit) == (is_placed(hit, regions) and virtuals.has(start_of(hit)))
+    }
+  }
+
+  claim if are_by_address(regions) { are_in_order(result, regions) }
+
+  var hits = List<Hit>(), sweep = Sweep.new()
+  for at, virtual in virtuals {
+    invariant if at < virtuals.size { sweep.can_reach(regions, virtuals[at]) }
+    invariant if are_by_address(regions) {
+      every hit: Hit {
+        hits.has(hit) == (is_placed(hit, regions) and virtuals[..at].has(start_of(hit)))
+      }
     }
 
-    holders.retain(index => virtual <= regions[index].last)
-    holders.sort_by(index => (regions[index].last - regions[index].first, index))
-    if holders.is_empty() { hits.push(:no_region(virtual)) }
-    for index in holders { hits.push(:in_region(virtual, index)) }
+    invariant if are_by_address(regions) { are_in_order(hits, regions) }
+
+    sweep.move_to(regions, virtual)
+    hits.append(hits_in(sweep.holders, virtual))
   }
 
   hits
+}
+
+fn hits_in(holders: [Size], virtual: u64) -> List<Hit> {
+  if holders.is_empty() { return [:no_region(virtual)] }
+  holders.map(index => Hit.in_region(virtual, index))
+}
+
+spec fn ascend(addresses: [u64]) -> Bool {
+  every later in 0..addresses.size {
+    every earlier in 0..later { addresses[earlier] < addresses[later] }
+  }
+}
+
+spec fn leads_to(table: PageTable, source: Int, targets: [u64]) -> Bool {
+  any target in targets { byte_for(table, source) == target }
+}
+
+spec fn start_of(hit: Hit) -> u64 {
+  match hit {
+    :in_region(address, _) | :no_region(address) | :no_virtual(address) => address
+  }
 }
