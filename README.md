@@ -1,6 +1,6 @@
 # Guest Snapshot Region Picker
 
-A full-screen picker that finds a guest's memory regions in a snapshot, and shows where they live on the host.
+A full-screen picker that finds a guest's memory regions in a snapshot, by name or by address, and shows where they live on the host.
 
     stet build
     tmp/main examples/linux-guest.snap
@@ -21,8 +21,8 @@ A name that doesn't fit loses its middle, in the list, in the title and as a nei
 
 | Screen | Key | What it does |
 |-|-|-|
-| Search | Letters | Narrow the list. Fragments with spaces between them match in any order |
-| | Enter | Opens the selected region |
+| Search | Letters | Narrow the list, or look up an address. Fragments of a name with spaces between them match in any order |
+| | Enter | Opens the selected region, or a hit's region at the row that holds its address |
 | | Esc | Clears the search, or quits if it's empty |
 | Region | ← →, or `p` `n` | Jump to the previous or next region, by address |
 | | `r` `w` `x` | Show only the runs with that permission, then only those without it, then both. The three combine |
@@ -30,6 +30,32 @@ A name that doesn't fit loses its middle, in the list, in the title and as a nei
 | | Esc | Goes back to the search |
 | | `q` | Quits |
 | Both | ↑ ↓, Page Up, Page Down | Move the selection |
+
+## Searching by address
+A search that begins with `gva:`, `gpa:` or `hpa:` looks up a guest-virtual, guest-physical or host-physical address. The address is hexadecimal, with or without `0x`, and capitals and spaces around it make no difference. In the example, type `hpa:2c9600a10` and press ↓:
+
+    > hpa:2c9600a10                           2 hits
+    ────────────────────────────────────────────────
+    Region                    Guest virtual    Perm
+    kernel direct map         ffff888006200a10 r--
+    e1000e driver             ffffffffc0105a10 r--
+    ────────────────────────────────────────────────
+    Offset          0x5a10
+    Guest virtual   ffffffffc0105a10
+    Guest physical  0000000006200a10
+    Host physical   00000002c9600a10
+    Permissions     guest rw-  host r-x
+
+Two regions share that page. The details are the selected hit's: the byte is 0x5a10 into the driver, and it's the host that refuses a write. Enter opens the driver at that row, and Esc comes back.
+
+A *route* follows one byte from guest-virtual to guest-physical to host-physical, as far as the tables go.
+- `gva:` has one route, even if it ends in `not mapped` or `not backed`. Its line then says `hole`.
+- `gpa:` has one for each guest-virtual address that maps to it. If none does, it has one without a virtual address.
+- `hpa:` has the routes of every guest-physical address that maps to it, and so may have none.
+
+A route is a *hit* once for each region whose exact bytes hold its guest-virtual address. Any other route is one hit, named `no region` or `no virtual address`, on which Enter does nothing. A `-` stands for what a hit lacks. Hits are in order of guest-virtual address, then with the smaller region first, and then as in the list of regions. Those with no virtual address come last, in order of guest-physical address.
+
+A lookup's time goes by the entries, regions and hits. On one test machine, 200,000 hits took 0.05 s. Among 8 million entries, one hit took 0.1 s, and 4 million hits took 4 to 7 s.
 
 ## The snapshot format
 A snapshot is UTF-8 text. Its first line is `guest-snapshot 1`, and its last record is `end`. Between them are these records, one to a line, in any order, with spaces or tabs between their fields. Blank lines, and lines that begin with `#`, are ignored. A line ends in LF or CR LF. A CR in the white space at either end of a line is harmless, and one anywhere else gets the snapshot refused, even in a comment. A form feed doesn't end a line, and counts as a space between an entry's fields.
@@ -62,19 +88,25 @@ Time and memory go by the entries and rows, and not by a region's size. On one t
 - Working them out always ends, and doesn't panic, though it could run out of memory.
 - Each step through the region goes on until a row ends or one of the guest's entries begins, however many of the host's entries it passes. How long that takes is only tested.
 
+**From the tables to hits.** For any tables and regions that the parser gives, and any address in any of the three spaces:
+- A lookup has every hit that's described above, once each, in that order, and no other.
+- A hit's route has the exact addresses and each stage's permissions that the tables give, and ends just where a stage doesn't map the byte.
+- Opening a region at one of its bytes gives that region's usual runs, holes and totals, with no filter. The selected row holds the byte, and agrees with its route on the addresses, the effective permissions and the kind of hole.
+
 **From runs and holes to text.**
 - A row's text has its exact address, size, guest range, host range and permissions, in that order, or says which stage leaves the hole. The three-line form has the same. No size is rounded.
 - The totals are the numbers of runs and of holes, of the pages that the region touches, and of those that both stages map. A filter doesn't change them.
 - A filter keeps exactly the runs that meet it, unchanged and in order, and keeps holes only when it's clear.
 - A jump goes to the next region in that direction, stops at either end, and keeps the filter. Whatever keys are pressed, the runs, holes and totals that the picker holds are those of the open region.
 
-The claims are written against src/snapshot/format.stet, src/snapshot/words.stet, src/translation/rules.stet and src/screen/reading.stet. That those say what this page does is for a reader to judge.
+The claims are written against src/snapshot/format.stet, src/snapshot/words.stet, src/translation/rules.stet, src/translation/hit_rules.stet and src/screen/reading.stet. That those say what this page does is for a reader to judge.
 
 ## What's only tested
-The proofs begin at lines, and end at each row's text and the totals' numbers. Tests cover the rest.
+The proofs begin at lines, and end at each row's text, the totals' numbers and each hit's route. Tests cover the rest.
 - **Before the proofs:** splitting the file into lines, also on a failing disk. The reason and the line number in a refusal, and the order of regions that have the same range.
 - **After them:** putting the text on the screen. Generated regions go from their records to the screen, with addresses up to the top of memory, every permission and both kinds of hole, in both forms. Those tests check the rows, the lines with the totals, and that scrolling up or down, by a row or a page, shows every row of a long region whole. Others check that both screens say so when the terminal is too short.
-- **Beside them:** the search, what each key does, keys that are typed during the loading, where a filter leaves the selection, the exit codes, and lining up the columns. So are cutting and wrapping long names, and that they never hide a row.
+- **Around a lookup:** reading the typed address, a hit's offset, the text of its line and details, passing the selected hit to Enter, scrolling its row into sight, and the time. Lookups in generated guests go from their records to the screen, and are compared with a slow model and with the row that Enter selects.
+- **Beside them:** the search by name, what each key does, keys that are typed during the loading, where a filter leaves the selection, the exit codes, and lining up the columns. So are cutting and wrapping long names, and that they never hide a row.
 
 ## What's checked at run time
-The screen's code isn't proved free of panics. An index or an address that's out of range there would panic, and wouldn't be drawn as a wrong number.
+The screen's code and the lookup aren't proved free of panics. An index or an address that's out of range there would panic, and wouldn't be drawn as a wrong number.
