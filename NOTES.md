@@ -1,12 +1,12 @@
 # Notes
 
 ## Open questions about the spec
-None.
+- **Should a run be split where only its `!` would change?** Take a page that is `rw-` in the guest and the next one, which is `r--`, with consecutive frames that are `r-x` on the host. By themselves they read `r!-` and `r--`. But SPEC.md and rule 5 make them one run, and the ticket that added the mark doesn't mention merging. So they're still one run, which reads `r!-` to keep rule 18, and a lookup shows which of its pages have the mark. A split would make every row exact, but would change rule 5 and the number of runs.
 
 ## Rules that must always hold
 1. Every page of the region that I open is in exactly one run or hole, and no other page is.
 2. The addresses that I see for a page are the ones that the guest's table and then the host's table give.
-3. The permissions that I see for a page are those that both stages allow, no more and no fewer.
+3. In a page's permissions, I see a letter exactly where both stages allow the access.
 4. A page that either stage leaves unmapped is listed as a hole, and never joins a run.
 5. No two neighboring runs could be merged.
 6. A filter only hides rows. It never changes one, or hides a run that I asked for.
@@ -21,15 +21,18 @@ None.
 15. Every region shows the same runs, holes and totals, however I reach it.
 16. What a hit lacks is never shown as a number or as `---`, and from 44 columns up no address or offset is cut.
 17. A lookup's time goes by the numbers of entries, regions and hits, and never by two of those multiplied, or by a region's size.
+18. An access that the guest allows and the host refuses is never shown as a plain `-` in a run's or a hit's permissions.
 
 ## Other rules
 - A snapshot holds each stage's leaf entries, for 4K pages and one guest address space. Whatever writes it has to fold the upper levels' permissions into the leaves.
 - A snapshot's lines end in LF or CR LF, and the file may begin with a byte-order mark. White space around a line is ignored, and an entry's fields may have any ASCII white space between them, including a form feed.
 - A file whose first line isn't UTF-8 is said not to be a snapshot, even if that line has a stray CR. Only the first 4K of that line are looked at.
 - Runs merge on the intersected permissions, even where one stage's differ. A page that is `rw-` in the guest merges with one that is `r--`, if both are `r--` on the host.
+- A run has a `!` if any of its pages in the open region would. A hit has one only if its own page does, so a hit that reads `r--` can open at a row that reads `r!-`. Their letters are always the same.
+- The meaning of `!` is in the line under a region's rows, whether or not any row has one.
 - No region is refused for its number of rows. Keys wait until it's open, even Ctrl-C.
 - Holes merge as runs do. Pages that the host doesn't back are one hole only while their guest-physical frames are consecutive.
-- A page that both stages map is in a run even if they have no permission in common. It shows `---`.
+- A page that both stages map is in a run even if they have no permission in common. It shows no letter, as in `---` or `-!-`.
 - A region that begins or ends inside a page shows that whole page.
 - Regions that begin at the same address are ordered with the larger first, and then as in the file. Jumping stops at the first and last regions, and ignores the search.
 - A search by name ignores case unless it has a capital letter. An empty one lists every region by address.
@@ -37,7 +40,7 @@ None.
 - An address may have any number of leading zeros, since it's the value that has to fit in 64 bits. It can't have a sign, or a space or `_` inside it.
 - The three prefixes are named in the line under the search, when the search is empty or no name matches. That costs the list no row.
 - No lookup is refused for its number of hits. Keys wait until it's done.
-- A hit that both stages map shows `---` if they have no permission in common, as its run does.
+- A hit that both stages map shows no letter if they have no permission in common, as in `---` or `-!-`.
 - Keys that are typed while the snapshot loads take effect once it has. The terminal sends such an Enter as Ctrl-J, so Ctrl-J opens a region too. They all arrive together, so an Esc among them is read as Alt with the next key.
 - A filter acts on the open region's runs, and not on the list of regions. It hides the holes. It lasts through a jump, and is cleared by going back to the search. The totals above it are always for the whole region.
 - A new filter keeps the selection on its row, or moves it to the next that's shown, or else to the last. A filter that shows no rows keeps my place for the next one. A jump starts at the top.
