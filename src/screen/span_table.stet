@@ -74,10 +74,10 @@ fn Layout.cells(self, span: Span) -> Cells {
   )
 
   (guest, host, permissions) = match span.backing {
-    :run(guest_frame, host_frame, allowed) => (
+    :run(guest_frame, host_frame, effective) => (
       range_text(guest_frame, span, @guest_digits),
       range_text(host_frame, span, @host_digits),
-      allowed.letters(),
+      effective.allowed.letters(),
     )
     :host_hole(guest_frame) => (range_text(guest_frame, span, @guest_digits), "not backed", "hole")
     :guest_hole => ("not mapped", "-", "hole")

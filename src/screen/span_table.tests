@@ -1,7 +1,9 @@
 import snapshot/page_table { page_count }
 import snapshot/permissions { Permissions }
+import translation/effective { Effective }
 
-const read_only = Permissions { is_readable: true, is_writable: false, is_executable: false }
+const reading_alone = Permissions { is_readable: true, is_writable: false, is_executable: false }
+const read_only = Effective(guest: reading_alone, host: reading_alone)
 
 test "the columns line up, and a range ends at its last byte" {
   spans = [

@@ -31,6 +31,23 @@ pub fn Permissions.intersection(self, other: Permissions) -> Permissions {
   }
 }
 
+pub fn Permissions.union(self, other: Permissions) -> Permissions {
+  Permissions {
+    is_readable: @is_readable or other.is_readable,
+    is_writable: @is_writable or other.is_writable,
+    is_executable: @is_executable or other.is_executable,
+  }
+}
+
+// What this allows and the other doesn't.
+pub fn Permissions.difference(self, other: Permissions) -> Permissions {
+  Permissions {
+    is_readable: @is_readable and not other.is_readable,
+    is_writable: @is_writable and not other.is_writable,
+    is_executable: @is_executable and not other.is_executable,
+  }
+}
+
 // Reads a word such as "r-x".
 pub fn parse(word: Str) -> Permissions? {
   claim result == words.permissions(word)

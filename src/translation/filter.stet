@@ -1,4 +1,4 @@
-// Chooses runs by their effective permissions.
+// Chooses runs by what both stages allow, so an access that's marked is one that a run lacks.
 pub module
 
 import snapshot/permissions { Access }
@@ -47,8 +47,8 @@ pub fn Filter.keeps(self, span: Span) -> Bool {
     result == every access: Access {
       match @demand(access) {
         :either => true
-        :allowed => permissions.allows(access)
-        :denied => not permissions.allows(access)
+        :allowed => permissions.allowed.allows(access)
+        :denied => not permissions.allowed.allows(access)
       }
     }
   }
@@ -57,9 +57,9 @@ pub fn Filter.keeps(self, span: Span) -> Bool {
   claim if span.backing is not :run(_, _, _) { result == @is_clear() }
 
   :run(_, _, permissions) = span.backing else return @is_clear()
-  meets(@reading, permissions.is_readable)
-    and meets(@writing, permissions.is_writable)
-    and meets(@executing, permissions.is_executable)
+  meets(@reading, permissions.allowed.is_readable)
+    and meets(@writing, permissions.allowed.is_writable)
+    and meets(@executing, permissions.allowed.is_executable)
 }
 
 table meets(demand: Demand, is_allowed: Bool) -> Bool {

@@ -44,10 +44,10 @@ pub spec fn agrees(row: Span, route: Route, effective: Permissions?) -> Bool {
   (:mapped(virtual, _, _) | :not_mapped(virtual)) = route else return false
   offset = virtual - row.first * 4096
   includes(row, virtual / 4096) and match (row.backing, route) {
-    (:run(guest_frame, host_frame, allowed), :mapped(_, guest, some(host))) => guest.address
+    (:run(guest_frame, host_frame, permissions), :mapped(_, guest, some(host))) => guest.address
         == guest_frame * 4096 + offset
       and host.address == host_frame * 4096 + offset
-      and effective == allowed
+      and effective == permissions.allowed
     (:host_hole(guest_frame), :mapped(_, guest, none)) =>
       guest.address == guest_frame * 4096 + offset and effective is none
     (:guest_hole, :not_mapped(_)) => effective is none

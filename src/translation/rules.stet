@@ -37,10 +37,12 @@ pub spec fn both_grant(snapshot: Snapshot, page: Int, access: Access) -> Bool {
 pub spec fn describes(span: Span, snapshot: Snapshot, page: Int) -> Bool {
   offset = page - span.first
   match span.backing {
-    :run(guest_frame, host_frame, allowed) => frame_for(snapshot.guest, page)
+    :run(guest_frame, host_frame, permissions) => frame_for(snapshot.guest, page)
         == guest_frame + offset
       and host_frame_for(snapshot, page) == host_frame + offset
-      and every access: Access { allowed.allows(access) == both_grant(snapshot, page, access) }
+      and every access: Access {
+        permissions.allowed.allows(access) == both_grant(snapshot, page, access)
+      }
     :host_hole(guest_frame) => frame_for(snapshot.guest, page) == guest_frame + offset
       and host_frame_for(snapshot, page) is none
     :guest_hole => frame_for(snapshot.guest, page) is none

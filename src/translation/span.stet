@@ -2,11 +2,11 @@
 pub module
 
 import snapshot/page_table { Page }
-import snapshot/permissions { Permissions }
+import ./effective { Effective }
 
 // The frames are those of a span's first page, and each later page has the next ones.
 pub type Backing =
-  | run(guest_frame: Page, host_frame: Page, permissions: Permissions)
+  | run(guest_frame: Page, host_frame: Page, permissions: Effective)
   | host_hole(guest_frame: Page)  // The guest maps these pages, but the host doesn't back them.
   | guest_hole
 
@@ -15,13 +15,23 @@ pub data Span { first: Page, end: Page, backing: Backing } where first < end
 
 pub fn Span.pages(self) -> Page { @end - @first }
 
-// Returns whether a span that follows this one, with the backing `next`, belongs in it.
+// Returns whether a span that follows this one, with the backing `next`, belongs in it. Marks
+// don't keep two runs apart.
 internal fn Span.is_continued_by(self, next: Backing) -> Bool {
   match (@backing, next) {
-    (:run(guest, host, allowed), :run(next_guest, next_host, next_allowed)) =>
-      next_guest == guest + @pages() and next_host == host + @pages() and next_allowed == allowed
+    (:run(guest, host, ours), :run(next_guest, next_host, theirs)) => next_guest == guest + @pages()
+      and next_host == host + @pages()
+      and theirs.allowed == ours.allowed
     (:host_hole(guest), :host_hole(next_guest)) => next_guest == guest + @pages()
     (:guest_hole, :guest_hole) => true
     else => false
+  }
+}
+
+// Takes in a span that continues this one, along with its marks.
+internal fn Span.extend(edit self, next: Span) {
+  @end = next.end
+  if next.backing is :run(_, _, added) and edit @backing is :run(_, _, permissions) {
+    permissions.marked = permissions.marked.union(added.marked)
   }
 }

@@ -4,6 +4,7 @@ pub module
 import snapshot { Snapshot }
 import snapshot/page_table { Page, page_of }
 import snapshot/region { Region }
+import ./effective { Effective }
 import ./rules { could_merge, describes, includes, touches }
 import ./span { Span }
 
@@ -59,7 +60,7 @@ pub fn spans_of(snapshot: Snapshot, region: Region) -> List<Span> {
 
     piece = piece_at(snapshot, page, end)
     if edit spans.last() is some(previous) and previous.is_continued_by(piece.backing) {
-      previous.end = piece.end
+      previous.extend(piece)
     } else {
       spans.push(piece)
     }
@@ -96,7 +97,7 @@ fn piece_at(snapshot: Snapshot, first: Page, limit: Page) -> Span {
       Span {
         first,
         end: min(end, first + (host.end - guest_frame)),
-        backing: :run(guest_frame, host_frame, host.permissions),
+        backing: :run(guest_frame, host_frame, Effective(guest.permissions, host.permissions)),
       }
     }
     :unmapped_until(gap_end) => Span {

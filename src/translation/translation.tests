@@ -1,5 +1,5 @@
 import snapshot/page_table { page_count }
-import snapshot/permissions
+import snapshot/permissions { Permissions }
 import ./span { Backing }
 
 // Translates the region that's given as "ADDRESS SIZE".
@@ -8,9 +8,17 @@ fn translate(range: Str, entries: [Str]) -> List<Span> {
   spans_of(parsed, parsed.regions[0])
 }
 
-fn run(first: Page, end: Page, guest_frame: Page, host_frame: Page, letters: Str) -> Span {
-  allowed = permissions.parse(letters) else panic("the test's permissions are valid")
-  Span { first, end, backing: :run(guest_frame, host_frame, allowed) }
+// `shown` has a `!` for each access that's marked.
+fn run(first: Page, end: Page, guest_frame: Page, host_frame: Page, shown: Str) -> Span {
+  allowed =
+    permissions.parse(shown.replace("!", "-")) else panic("the test's permissions are valid")
+  marked = Permissions {
+    is_readable: shown[0] == '!',
+    is_writable: shown[1] == '!',
+    is_executable: shown[2] == '!',
+  }
+
+  Span { first, end, backing: :run(guest_frame, host_frame, Effective { allowed, marked }) }
 }
 
 fn hole(first: Page, end: Page, backing: Backing) -> Span { Span { first, end, backing } }
@@ -39,11 +47,32 @@ test "one stage's permissions split a run only if they change the intersection" 
   expect translate("0x0 8K", two_guest_pages + [host, "host 0x6000 0xa000 4K rw-"])
     == [run(0, 2, 5, 9, "rw-")]
   expect translate("0x0 8K", two_guest_pages + [host, "host 0x6000 0xa000 4K r-x"])
-    == [run(0, 1, 5, 9, "rw-"), run(1, 2, 6, 10, "r--")]
+    == [run(0, 1, 5, 9, "rw-"), run(1, 2, 6, 10, "r!-")]
+}
+
+test "marks don't split a run, which has those of all its pages, wherever they are" {
+  (one, other) = (each(0..3), each(0..3))
+  var entries: List<Text> = ["host 0x5000 0x9000 12K r--"]
+  for page in 0..3 {
+    letters = "r{if page == one { "w" } else { "-" }}{if page == other { "x" } else { "-" }}"
+    entries.push("guest 0x{page}000 0x{page + 5}000 4K {letters}")
+  }
+
+  expect translate("0x0 12K", entries.map(entry => entry[..])) == [run(0, 3, 5, 9, "r!!")]
+}
+
+test "a run has no mark from a page outside the region" {
+  entries = [
+    "guest 0x0 0x5000 4K rw-",
+    "guest 0x1000 0x6000 4K r--",
+    "guest 0x2000 0x7000 4K r-x",
+    "host 0x5000 0x9000 12K r--",
+  ]
+  expect translate("0x1000 4K", entries) == [run(1, 2, 6, 10, "r--")]
 }
 
 test "a mapped page that allows nothing is a run, and not a hole" {
-  expect translate("0x0 8K", two_guest_pages + ["host 0x0 0x0 2M --x"]) == [run(0, 2, 5, 5, "---")]
+  expect translate("0x0 8K", two_guest_pages + ["host 0x0 0x0 2M --x"]) == [run(0, 2, 5, 5, "!!-")]
 }
 
 test "a hole keeps runs apart, and says which stage lacks the page" {
@@ -90,13 +119,15 @@ test "memory that the guest maps many times, and the host a page at a time, open
 // Stages of eight pages, in which a page often goes on from the one before it.
 type Slot = unmapped | next | next_with(Letters) | jump(Frame, Letters)
 type Frame = Int where 0 <= it < 8
-type Letters = rwx | rw | rx
+type Letters = rwx | rw | rx | r | wx
 data ModelPage { frame: Int, letters: Text }
 
 table spelled(letters: Letters) -> Str {
   :rwx => "rwx"
   :rw  => "rw-"
   :rx  => "r-x"
+  :r   => "r--"
+  :wx  => "-wx"
 }
 
 // Returns what each page maps to, and writes the entries that say so. A `:next` lengthens an entry.
@@ -149,6 +180,18 @@ test "it agrees with a walk of one page at a time" (
 
     if key == previous_key { model[model.size - 1].end += 1 } else { model.push(single) }
     previous_key = key
+  }
+
+  // A run is marked for an access that it lacks, if the guest allows that on any of its pages.
+  for edit span in model {
+    in_guest = guest[span.first..span.end].filter_map(page => page?.letters).join("")
+    if edit span.backing is :run(_, _, effective) {
+      effective.marked = Permissions {
+        is_readable: in_guest.has('r') and not effective.allowed.is_readable,
+        is_writable: in_guest.has('w') and not effective.allowed.is_writable,
+        is_executable: in_guest.has('x') and not effective.allowed.is_executable,
+      }
+    }
   }
 
   expect translate("0x{first}000 {(8 - first) * 4}K", lines.map(line => line[..])) == model
