@@ -70,6 +70,14 @@ test "it says which line of a snapshot is wrong, and draws nothing" {
   expect Log.lines == ["regionpick: vm.snap: line 2: expected `region ADDRESS SIZE NAME`"]
 }
 
+test "a ! in a snapshot's permissions is refused" {
+  line = "{each("guest", "host")} 0x1000 0x5000 4K {each("r!-", "!wx", "rw!")}"
+  Fs.files["vm.snap"] = concat(["guest-snapshot 1\n", line, "\nend\n"])
+  expect main() == 1
+    and Log.lines
+      == ["regionpick: vm.snap: line 2: permissions are r or -, then w or -, and then x or -"]
+}
+
 fn heap_with_host_after(line_break: Str) -> List<u8> {
   concat([
     "guest-snapshot 1\nregion 0x1000 8K heap\nguest 0x1000 0x5000 8K rw-\n",

@@ -87,7 +87,7 @@ def write_zero_page(path, pages):
 
 play(EXAMPLE, [
     ("", "virtio_balloon driver"),
-    ("e1drv\r", "ffffffffc0105000    4K  06200000-06200fff  2c9600000-2c9600fff  r--"),
+    ("e1drv\r", "ffffffffc0105000    4K  06200000-06200fff  2c9600000-2c9600fff  r!-"),
     ("w", "Showing 1 of 4 runs: writable"),
     ("n", "ffffffffc0202000    8K  06402000-06403fff  2c9802000-2c9803fff  rw-"),
 ])
@@ -109,7 +109,7 @@ _, lookup, moves, _ = play("zero.snap", [
     ("", "200000/200000"),
     ("hpa:7123", "200,000 hits"),
     ("\x1b[B" * 100, "Guest virtual   00007f00000c8123"),
-    ("\r", "00007f00000c8000    4K  30cdc000-30cdcfff  00007000-00007fff  r--"),
+    ("\r", "00007f00000c8000    4K  30cdc000-30cdcfff  00007000-00007fff  r!-"),
 ])
 assert lookup < 2, f"the lookup took {lookup:.1f} s"
 assert moves < 2, f"a hundred moves took {moves:.1f} s"

@@ -20,6 +20,12 @@ pub fn Driver.new(records: Str, columns: Int, height: Int) -> Driver {
   Driver { picker: Picker(parsed), session: ui.Session.new((columns, height)) }
 }
 
+const example: Str = embed "../../examples/linux-guest.snap"
+
+pub fn drive_example(columns: Int = 80, height: Int = 24) -> Driver {
+  Driver(example.trim().trim_prefix("guest-snapshot 1").trim_suffix("end"), columns, height)
+}
+
 pub fn Driver.press(edit self, keys: Str) -> Frame {
   @session.send_keys(keys)
   @session.render((edit provider) => with ui.View = edit provider { @picker.show() })

@@ -2,6 +2,7 @@
 import snapshot { Snapshot }
 import translation/lookup { Hit }
 import translation/route { Route, Target }
+import ./notation
 
 // Stands for what a hit lacks, which mustn't look like a number or like `---`.
 const lacking = "-"
@@ -19,8 +20,8 @@ internal fn virtual(route: Route) -> Text {
 
 internal fn effective_permissions(route: Route) -> Text {
   if route is :physical_only(_, _) { return lacking }
-  allowed = route.permissions() else return "hole"
-  allowed.letters()
+  effective = route.permissions() else return "hole"
+  notation.permissions_text(effective)
 }
 
 // Each line has a label and a value, and no value is wider than 19 columns.

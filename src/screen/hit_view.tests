@@ -2,13 +2,7 @@
 import extra/tui { Frame }
 import translation/lookup { Space }
 import translation/small_guest { ModelHit, SmallGuest, offsets, pages }
-import ./driving { Driver, down, escape, left, lines, page_down, right, selection }
-
-const example: Str = embed "../../examples/linux-guest.snap"
-
-fn drive(columns: Int = 80, height: Int = 24) -> Driver {
-  Driver(example.trim().trim_prefix("guest-snapshot 1").trim_suffix("end"), columns, height)
-}
+import ./driving { Driver, down, drive_example, escape, left, lines, page_down, right, selection }
 
 // Returns the lines of the list, below its heading.
 fn listed(frame: Frame) -> List<Text> {
@@ -26,28 +20,28 @@ const driver_details: List<Text> = [
   "Permissions guest rw- host r-x",
 ]
 
-const driver_hit = "e1000e driver ffffffffc0105a10 r--"
+const driver_hit = "e1000e driver ffffffffc0105a10 r!-"
 
 test "a guest-virtual address finds its region, however it's spelled" {
   typed = each("gva:0xffffffffc0105a10", "GVA: FFFFFFFFC0105A10")
-  var driver = drive()
+  var driver = drive_example()
   frame = driver.press(typed)
   expect lines(frame)[1] == "> {typed} 1 hit" and listed(frame) == [driver_hit]
   expect details(frame) == driver_details
 }
 
 test "a physical address finds everyone who shares its page" {
-  var driver = drive()
+  var driver = drive_example()
   frame = driver.press(each("hpa:2c9600a10", "gpa:6200a10"))
   expect lines(frame)[1].ends_with(" 2 hits")
-  expect listed(frame) == ["kernel direct map ffff888006200a10 r--", driver_hit]
+  expect listed(frame) == ["kernel direct map ffff888006200a10 r!-", driver_hit]
   expect details(frame)[0..2] == ["Offset 0x6200a10", "Guest virtual ffff888006200a10"]
   expect details(driver.press(down)) == driver_details
 }
 
 test "a region holds its exact bytes, and the smaller one comes first" {
   (address, is_in_pool) = each(("2f3f", false), ("2f40", true), ("307f", true), ("3080", false))
-  var driver = drive()
+  var driver = drive_example()
   cells = "000055d0c1a0{address} rw-"
   both = ["nginx heap: connection pool {cells}", "nginx heap {cells}"]
   expect listed(driver.press("gva:55d0c1a0{address}")) == both.last_items(1 + Int(is_in_pool))
@@ -61,18 +55,18 @@ test "a route is listed even if it ends early, or has no region or no virtual ad
     ("gva:ffffffffffffffff", "no region ffffffffffffffff hole"),
     ("gpa:20000000", "no virtual address - -"),
   )
-  var driver = drive()
+  var driver = drive_example()
   expect listed(driver.press(typed)) == [line]
 }
 
 test "it says so if nothing maps to a host-physical address" {
-  var driver = drive()
+  var driver = drive_example()
   expect lines(driver.press("hpa:0"))[1..5].filter(line => not line.starts_with("─"))
     == ["> hpa:0 0 hits", "Nothing maps there.", ""]
 }
 
 test "a bad address lists nothing, and the screen says what's expected" {
-  var driver = drive(columns: each(44, 80))
+  var driver = drive_example(columns: each(44, 80))
   frame = driver.press(each("gva:", "gva:0x", "gva:12g4", "gpa:1 2", "hpa:10000000000000000"))
   expect lines(frame)[3] == "Expected a 64-bit hexadecimal address." and listed(frame) == []
   expect driver.press("\r").text() == frame.text()
@@ -80,11 +74,11 @@ test "a bad address lists nothing, and the screen says what's expected" {
 
 test "a snapshot with no regions can still be looked into" {
   var driver = Driver("guest 0x0 0x5000 4K rw-\nhost 0x5000 0x9000 4K r-x", 80, 24)
-  expect listed(driver.press("hpa:9001")) == ["no region 0000000000000001 r--"]
+  expect listed(driver.press("hpa:9001")) == ["no region 0000000000000001 r!-"]
 }
 
 test "a changed search selects the first hit, and Esc goes back to the names" {
-  var driver = drive()
+  var driver = drive_example()
   expect selection(driver.press("gpa:6200a10{down}")) == driver_hit
   expect selection(driver.press(each(" ", "\x7f1"))).starts_with("kernel direct map")
   expect lines(driver.press(escape))[1].ends_with(" 11/11")
@@ -98,7 +92,7 @@ test "a hit's long name loses its middle, and leaves the rest of its line whole"
 }
 
 test "each region that holds a byte has its own offset, and the same route" {
-  var driver = drive()
+  var driver = drive_example()
   (pool, heap) = (details(driver.press("gva:55d0c1a02f40")), details(driver.press(down)))
   expect pool[0] == "Offset 0x0" and heap[0] == "Offset 0x2f40" and pool[1..] == heap[1..]
   expect pool[2..4] == ["Guest physical 0000000009002f40", "Host physical 00000002cc402f40"]
@@ -120,7 +114,7 @@ test "the details say what a hit lacks" {
     ("gva:10", "-, 0000000000000010, not mapped, -, guest - host -"),
     ("gpa:20000000", "-, -, 0000000020000000, not backed, guest - host -"),
   )
-  var driver = drive()
+  var driver = drive_example()
   expect values(driver.press(typed)) == expected
 }
 
@@ -139,7 +133,7 @@ test "a host page that's shared at both stages has every route, in order" {
   expect listed(driver.press("hpa:9abc")) == [
     "a 0000000000001abc rw-",
     "a 0000000000002abc r--",
-    "no region 0000000000008abc r--",
+    "no region 0000000000008abc r-!",
     "no virtual address - -",
   ]
   expect ["", down, down, down].map(key => values(driver.press(key))) == [
@@ -152,7 +146,7 @@ test "a host page that's shared at both stages has every route, in order" {
 
 test "at any height, a hit and all of its details show, or else the screen is too short" {
   (columns, height) = (each(44, 80), each(1..=16))
-  var driver = drive(columns)
+  var driver = drive_example(columns)
   _ = driver.press("gpa:6200a10{down}")
   driver.session.resize((columns, height))
   frame = driver.press("")
@@ -172,7 +166,7 @@ fn expected_permissions(hit: ModelHit) -> Text {
   if hit.virtual is none { return "-" }
   (some(guest), some(host)) = (hit.guest, hit.host) else return "hole"
   guest.letters.char_list()
-    .map(c => if host.letters.contains("{c}") { "{c}" } else { "-" })
+    .map(c => if c == '-' or host.letters.contains("{c}") { "{c}" } else { "!" })
     .join("")
 }
 
@@ -225,7 +219,7 @@ test "Down goes through just the model's hits, each with its whole line and deta
   }
 }
 
-const driver_row = "ffffffffc0105000 4K 06200000-06200fff 2c9600000-2c9600fff r--"
+const driver_row = "ffffffffc0105000 4K 06200000-06200fff 2c9600000-2c9600fff r!-"
 
 test "Enter opens a hit's region at the run or hole that holds its address" {
   (typed, row) = each(
@@ -234,7 +228,7 @@ test "Enter opens a hit's region at the run or hole that holds its address" {
     ("gpa:c100fff{down}", "ffffffffc0107000 4K 0c100000-0c100fff not backed hole"),
     ("e1drv", "ffffffffc0100000 12K 06000000-06002fff 2c9400000-2c9402fff r-x"),
   )
-  var driver = drive()
+  var driver = drive_example()
 
   // An Enter that was typed during the loading arrives as LF.
   frame = driver.press(typed + each("\r", "\n"))
@@ -242,13 +236,13 @@ test "Enter opens a hit's region at the run or hole that holds its address" {
 }
 
 test "Enter does nothing on a hit without a region" {
-  var driver = drive()
+  var driver = drive_example()
   before = driver.press(each("gva:10", "gpa:20000000", "hpa:0")).text()
   expect driver.press("\r").text() == before
 }
 
 test "Esc returns to the same search and hit, even after a jump" {
-  var driver = drive()
+  var driver = drive_example()
   before = driver.press("{each("hpa:2c9600a10", "GPA: 6200a10")}{down}").text()
   expect selection(driver.press("\r")) == driver_row
   expect lines(driver.press(right))[0].starts_with("╭ virtio_balloon driver ")
@@ -257,7 +251,7 @@ test "Esc returns to the same search and hit, even after a jump" {
 }
 
 test "filters and jumps go on from a hit's row, and the next Enter has no filter" {
-  var driver = drive()
+  var driver = drive_example()
   expect selection(driver.press("gva:ffffffffc0105a10\rr")) == driver_row
   expect lines(driver.press("r")).has("No run has these permissions.")
   expect selection(driver.press("a")) == driver_row
@@ -268,7 +262,7 @@ test "filters and jumps go on from a hit's row, and the next Enter has no filter
 }
 
 test "a hit can be opened while the terminal is too short" {
-  var driver = drive(height: each(1, 8, 12))
+  var driver = drive_example(height: each(1, 8, 12))
   _ = driver.press("gva:ffffffffc0105a10\r")
   driver.session.resize((80, 10))
   expect selection(driver.press("")) == driver_row
@@ -307,13 +301,30 @@ fn number(digits: Str) -> u64 {
   digits.bytes.parse_digits_u64(16) else panic("{digits} isn't hex")
 }
 
+// By the model, a row has the letters of its pages, and the marks of any of them.
+fn expected_of_row(small: SmallGuest, first: u64, bytes: u64) -> Text {
+  first_page = Int((first - small.address(:guest_virtual, 0, 0)) / 4096)
+  words = List.filled_by(
+    Int(bytes / 4096),
+    at => expected_permissions(small.hits(:guest_virtual, first_page + at, 0)[0]),
+  )
+  var shown = ""
+  for at, symbol in words[0].char_list() {
+    shown.push_char(if words.any(word => word[at] == '!') { '!' } else { symbol })
+  }
+
+  shown
+}
+
 // Checks a row of the wide table against a hit's line and details.
-fn expect_row_agrees(row: Str, line: Str, shown: [Text]) {
+fn expect_row_agrees(small: SmallGuest, row: Str, line: Str, shown: [Text]) {
   cells = row.replace("not ", "not_")
   [first, size, guest, host, allowed] = cells.words().list() else panic("{row} isn't a row")
   into_row = number(shown[1].last_bytes(16)) - number(first)
-  expect into_row < 1024 * (size.trim_suffix("K").to_u64() else panic("{size} isn't in K"))
-  expect line.ends_with(" {allowed}")
+  bytes = 1024 * (size.trim_suffix("K").to_u64() else panic("{size} isn't in K"))
+  expect into_row < bytes
+  expect line.replace("!", "-").ends_with(" {allowed.replace("!", "-")}")
+  expect allowed == expected_of_row(small, number(first), bytes)
   for (cell, detail) in [(guest, shown[2]), (host, shown[3])] {
     if cell.cut('-') is (start, some(_)) and start != "" {
       expect number(detail.last_bytes(16)) == number(start) + into_row
@@ -334,7 +345,7 @@ test "each hit agrees with the row that Enter selects, in the region that its na
     if hit.region is some(region) {
       var by_name = Driver(records, 110, 20)
       expect opened.text() == by_name.press("{region.name}\r").text()
-      expect_row_agrees(selection(opened), selection(frame), details(frame))
+      expect_row_agrees(drawn.small, selection(opened), selection(frame), details(frame))
       expect selection(driver.press(escape)) == selection(frame)
     } else {
       expect opened.text() == frame.text()
@@ -347,6 +358,6 @@ test "each hit agrees with the row that Enter selects, in the region that its na
 test "the prefixes are named just when the search is empty or no name matches" {
   (typed, is_named) =
     each(("", true), ("zzz", true), ("gva", true), ("e1", false), ("gva:1", false))
-  var driver = drive(each(44, 80), each(6, 7, 24))
+  var driver = drive_example(each(44, 80), each(6, 7, 24))
   expect lines(driver.press(typed))[2].contains("gva:, gpa: or hpa: and an address") == is_named
 }

@@ -51,7 +51,7 @@ fn keys_for(wishes: [Wish; 3]) -> Text {
 fn is_wished_for(row: Row, wishes: [Wish; 3]) -> Bool {
   for at, wish in wishes {
     if wish is :either { continue }
-    if row.permissions == "hole" or (row.permissions[at] == '-') != (wish is :without) {
+    if row.permissions == "hole" or (row.permissions[at] is '-' | '!') != (wish is :without) {
       return false
     }
   }

@@ -1,7 +1,9 @@
-// How sizes are written.
+// How sizes and effective permissions are written.
 import snapshot/page_table { Page, page_bytes }
+import snapshot/permissions { Access }
 import snapshot/region { Region }
-import ./reading { is_size }
+import translation/effective { Effective }
+import ./reading { are_permissions, is_size }
 
 // Uses the largest unit that divides the size, so that it's never rounded.
 fn size_text(bytes: i128) -> Text {
@@ -34,6 +36,20 @@ internal fn region_size(region: Region) -> Text {
   claim is_size(result, region.last - region.first + 1)
 
   size_text(i128(region.last) - region.first + 1)
+}
+
+// Writes a word such as "r!-".
+internal fn permissions_text(effective: Effective) -> Text {
+  claim are_permissions(result, effective)
+
+  var word = ""
+  for access in Access.all { word.push_char(symbol(effective, access)) }
+  word
+}
+
+fn symbol(effective: Effective, access: Access) -> Char {
+  if effective.allowed.allows(access) { return access.letter }
+  if effective.marked.allows(access) { '!' } else { '-' }
 }
 
 test size_text {

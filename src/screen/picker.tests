@@ -61,7 +61,7 @@ const driver_rows: List<Text> = [
   "ffffffffc0100000 12K 06000000-06002fff 146000000-146002fff r-x",
   "ffffffffc0103000 4K 06003000-06003fff 146003000-146003fff r--",
   "ffffffffc0104000 4K 061ff000-061fffff 1461ff000-1461fffff rw-",
-  "ffffffffc0105000 4K 06200000-06200fff 2c9600000-2c9600fff r--",
+  "ffffffffc0105000 4K 06200000-06200fff 2c9600000-2c9600fff r!-",
   "ffffffffc0106000 4K not mapped - hole",
   "ffffffffc0107000 4K 0c100000-0c100fff not backed hole",
 ]

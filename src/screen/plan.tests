@@ -32,7 +32,7 @@ pub type Plan {
   tail: Margin,  // and of its last
 }
 
-// `permissions` is three letters, or "hole".
+// `permissions` is three characters, or "hole".
 pub data Row { virtual: Text, size: Text, guest: Text, host: Text, permissions: Text }
 
 pub data Expected { records: Text, summary: List<Text>, rows: List<Row>, table_width: Int }
@@ -120,7 +120,7 @@ fn Placed.entries(self) -> Text {
 
 fn entry(stage: Str, page: Int, frame: Int, pages: Int, allowed: Permissions) -> Text {
   if pages == 0 { return "" }
-  "{stage} 0x{page.hex(1)}000 0x{frame.hex(1)}000 {pages * 4}K {letters([allowed])}\n"
+  "{stage} 0x{page.hex(1)}000 0x{frame.hex(1)}000 {pages * 4}K {letters(allowed)}\n"
 }
 
 fn Placed.row(self, guest_digits: Int, host_digits: Int) -> Row {
@@ -138,18 +138,25 @@ fn Placed.row(self, guest_digits: Int, host_digits: Int) -> Row {
       ..hole,
       guest,
       host: range_text(@host, @pages, host_digits),
-      permissions: letters([in_guest, on_host]),
+      permissions: through_both(in_guest, on_host),
     }
     :host_hole(_) => Row { ..hole, guest, host: "not backed" }
     :guest_hole => hole
   }
 }
 
-// What all of these stages allow.
-fn letters(stages: [Permissions]) -> Text {
-  (if stages.all(stage => stage.is_readable) { "r" } else { "-" })
-    + (if stages.all(stage => stage.is_writable) { "w" } else { "-" })
-    + (if stages.all(stage => stage.is_executable) { "x" } else { "-" })
+fn letters(stage: Permissions) -> Text {
+  (if stage.is_readable { "r" } else { "-" })
+    + (if stage.is_writable { "w" } else { "-" })
+    + (if stage.is_executable { "x" } else { "-" })
+}
+
+// The guest's own letters, with a `!` for each one that the host lacks.
+fn through_both(in_guest: Permissions, on_host: Permissions) -> Text {
+  letters(in_guest)
+    .char_list()
+    .map(c => if c == '-' or letters(on_host).contains("{c}") { "{c}" } else { "!" })
+    .join("")
 }
 
 fn first_byte(page: Int) -> u64 { u64(page) << 12 }

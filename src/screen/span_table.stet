@@ -1,7 +1,6 @@
 // Writes runs and holes as the rows of a table. Half of an address would mislead, so a terminal
 // that's too narrow for the table gets each span on several lines.
 import snapshot/page_table { Page, page_bytes }
-import snapshot/words
 import translation/span { Span }
 import ./notation
 import ./reading
@@ -77,7 +76,7 @@ fn Layout.cells(self, span: Span) -> Cells {
     :run(guest_frame, host_frame, effective) => (
       range_text(guest_frame, span, @guest_digits),
       range_text(host_frame, span, @host_digits),
-      effective.allowed.letters(),
+      notation.permissions_text(effective),
     )
     :host_hole(guest_frame) => (range_text(guest_frame, span, @guest_digits), "not backed", "hole")
     :guest_hole => ("not mapped", "-", "hole")

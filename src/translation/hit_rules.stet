@@ -4,8 +4,8 @@ pub module
 
 import snapshot { Snapshot }
 import snapshot/page_table { PageTable, entry_for }
-import snapshot/permissions { Permissions }
 import snapshot/region { Region }
+import ./effective { Effective }
 import ./lookup { Hit, Space }
 import ./route { Route, Target }
 import ./rules { frame_for, includes }
@@ -40,14 +40,15 @@ pub spec fn is_route_of(route: Route, snapshot: Snapshot, hit: Hit) -> Bool {
 
 // The row holds the route's byte, and a reader who counted into it would find the same addresses
 // and effective permissions.
-pub spec fn agrees(row: Span, route: Route, effective: Permissions?) -> Bool {
+pub spec fn agrees(row: Span, route: Route, effective: Effective?) -> Bool {
   (:mapped(virtual, _, _) | :not_mapped(virtual)) = route else return false
   offset = virtual - row.first * 4096
   includes(row, virtual / 4096) and match (row.backing, route) {
     (:run(guest_frame, host_frame, permissions), :mapped(_, guest, some(host))) => guest.address
         == guest_frame * 4096 + offset
       and host.address == host_frame * 4096 + offset
-      and effective == permissions.allowed
+      and effective is some(own)
+      and own.allowed == permissions.allowed
     (:host_hole(guest_frame), :mapped(_, guest, none)) =>
       guest.address == guest_frame * 4096 + offset and effective is none
     (:guest_hole, :not_mapped(_)) => effective is none

@@ -4,6 +4,7 @@ pub module
 import snapshot { Snapshot }
 import snapshot/page_table { Page, PageTable, page_bytes, page_of }
 import snapshot/permissions { Permissions }
+import ./effective { Effective }
 import ./hit_rules { is_target }
 
 // Where one stage takes a byte, and what that stage allows.
@@ -24,10 +25,10 @@ pub fn from_physical(snapshot: Snapshot, physical: u64) -> Route {
   :physical_only(physical, target_of(snapshot.host, physical))
 }
 
-// What both stages allow, if both map the byte.
-pub fn Route.permissions(self) -> Permissions? {
+// What both stages allow and what only the host refuses, if both map the byte.
+pub fn Route.permissions(self) -> Effective? {
   :mapped(_, guest, some(host)) = self else return none
-  guest.permissions.intersection(host.permissions)
+  Effective(guest.permissions, host.permissions)
 }
 
 internal fn target_of(table: PageTable, address: u64) -> Target? {

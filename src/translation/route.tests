@@ -11,14 +11,14 @@ fn sample() -> Snapshot {
     """)
 }
 
-fn target(address: u64, letters: Str) -> Target {
-  Target { address, permissions: permissions.parse(letters) else panic("they're valid") }
-}
+fn parsed(letters: Str) -> Permissions { permissions.parse(letters) else panic("they're valid") }
+
+fn target(address: u64, letters: Str) -> Target { Target { address, permissions: parsed(letters) } }
 
 test "a route has the exact byte, and each stage's own permissions" {
   route = from_virtual(sample(), 0x2abc)
   expect route == :mapped(0x2abc, target(0x6abc, "rw-"), target(0xbabc, "r-x"))
-  expect route.permissions() == permissions.parse("r--")
+  expect route.permissions() == Effective { allowed: parsed("r--"), marked: parsed("-w-") }
 }
 
 test "a route ends at the stage that doesn't map its byte" {
@@ -37,5 +37,5 @@ test "a route can begin and end at the top of memory, and allow nothing" {
   top = u64.max_value()
   route = from_virtual(sample(), top)
   expect route == :mapped(top, target(0xfff, "-w-"), target(top, "r--"))
-  expect route.permissions() == permissions.parse("---")
+  expect route.permissions() == Effective { allowed: parsed("---"), marked: parsed("-w-") }
 }

@@ -19,7 +19,9 @@ proof fn cell_is_one_word(cell: [u8], span: Span, number: Int) {
   claim if reading.is_address(cell, number) { cell.word_list() == [cell] }
   claim if reading.is_size(cell, number) { cell.word_list() == [cell] }
   claim if reading.is_range(cell, number, span) { cell.word_list() == [cell] }
-  claim if words.permissions(cell) is not none { cell.word_list() == [cell] }
+  claim if span.backing is :run(_, _, effective) and reading.are_permissions(cell, effective) {
+    cell.word_list() == [cell]
+  }
 }
 
 // The words of a span's cells are the cells themselves, but for a hole's two-word reason.

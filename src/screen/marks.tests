@@ -1,0 +1,83 @@
+// These tests read the `!` that stands for an access which only the host refuses.
+import extra/tui { Frame }
+import ./driving { Driver, down, drive_example, lines, selection }
+
+// Returns the lines of either screen's list, below its heading.
+fn listed(frame: Frame) -> List<Text> {
+  lines(frame).split_where(line => line.starts_with("─"))[1][1..].filter(line => line != "")
+}
+
+fn last_word(line: Str) -> Text { line.cut_last(' ').1 else panic("{line} is one word") }
+
+fn permissions_on(frame: Frame) -> List<Text> { listed(frame).map(line => last_word(line)) }
+
+test "a run that the host write-protects is told from one that the guest does" {
+  var driver = drive_example()
+  expect permissions_on(driver.press("e1drv\r")) == ["r-x", "r--", "rw-", "r!-", "hole", "hole"]
+
+  driver.session.resize((44, 24))
+  expect selection(driver.press(down.repeat(3))).lines()[0] == "ffffffffc0105000 4K r!-"
+}
+
+test "to a filter, a marked access is one that the run doesn't have" {
+  var driver = drive_example()
+  runs = listed(driver.press("kernel direct map\r")).filter(row => not row.ends_with(" hole"))
+  marked = runs.filter(row => row.ends_with(" r!-"))
+  writable = runs.filter(row => row.ends_with(" rw-"))
+  expect marked.map(row => row.first_bytes(16)) == ["ffff888001000000", "ffff888006200000"]
+  expect writable.size == 5 and runs.size == 7
+  expect listed(driver.press("w")) == writable
+  expect listed(driver.press("w")) == marked
+}
+
+test "a hit's line has the mark, and its details have each stage's own permissions" {
+  var driver = drive_example()
+  frame = driver.press("gpa:1000000")
+  expect listed(frame)
+    == ["kernel direct map ffff888001000000 r!-", "kernel text ffffffff81000000 r-x"]
+  expect lines(frame).has("Permissions guest rw- host r-x")
+  row = selection(driver.press("\r"))
+  expect row.starts_with("ffff888001000000 ") and row.ends_with(" r!-")
+}
+
+const every_access = """
+  region 0x1000 20K a
+  guest 0x1000 0x10000 4K rwx
+  guest 0x2000 0x20000 4K r-x
+  guest 0x3000 0x30000 4K -w-
+  guest 0x4000 0x40000 4K r--
+  guest 0x5000 0x50000 4K rwx
+  host 0x10000 0x110000 4K ---
+  host 0x20000 0x120000 4K rw-
+  host 0x30000 0x130000 4K r-x
+  host 0x40000 0x140000 4K r--
+  """
+
+test "reading, writing and executing are marked alike, and a hole isn't" {
+  var by_name = Driver(every_access, 80, 24), by_address = Driver(every_access, 80, 24)
+  expect permissions_on(by_name.press("a\r")) == ["!!!", "r-!", "-!-", "r--", "hole"]
+  frame = by_address.press("gva:1008")
+  expect listed(frame) == ["a 0000000000001008 !!!"]
+  expect lines(frame).has("Permissions guest rwx host ---")
+}
+
+test "a hit that one stage lacks has no mark" {
+  (typed, shown) = each(("gpa:febc0008", "hole"), ("gpa:20000000", "-"))
+  var driver = drive_example()
+  expect permissions_on(driver.press(typed)) == [shown]
+}
+
+test "a run is marked if any of its pages is, and a hit only for its own page" {
+  (first, second) = each(("rw-", "r--"), ("r--", "rw-"))
+  (address, in_guest) = each(("1000", first), ("2000", second))
+  records = """
+    region 0x1000 8K a
+    guest 0x1000 0x5000 4K {first}
+    guest 0x2000 0x6000 4K {second}
+    host 0x5000 0x9000 8K r-x
+    """
+  var driver = Driver(records, 80, 24)
+  expect permissions_on(driver.press("gva:{address}")) == [in_guest.replace("w", "!")]
+  expect listed(driver.press("\r"))
+    == ["0000000000001000 8K 00005000-00006fff 00009000-0000afff r!-"]
+}
