@@ -5,12 +5,14 @@ import extra/term_ui as ui
 import extra/tui { Style, StyledRange }
 import snapshot/region { Region }
 import ./finder { Choice, Finder }
+import ./hint
 import ./hit_view
 import ./key_help
 import ./name_text
 import ./notation
 import ./room
 
+const address_hint = "or gva:, gpa: or hpa: and an address"
 const matched_style = Style { color: :yellow, bold: true }
 
 const columns = [
@@ -24,7 +26,7 @@ internal fn show(snapshot: Snapshot, edit finder: Finder) -> Choice? {
   var is_entered = false
   ui.panel("Find a region", height: :fill, () => {
     is_entered = query_line(snapshot, edit finder)
-    if needs_hint(finder) { address_hint() } else { ui.separator() }
+    if needs_hint(finder) { hint.show(address_hint) } else { ui.separator() }
     ui.with_size((_, lines) => match finder.found {
       :matches(matches) =>
         match_list(snapshot.regions, matches, finder.query, edit finder.selected, lines)
@@ -68,14 +70,6 @@ fn query_line(snapshot: Snapshot, edit finder: Finder) -> Bool {
 
 fn needs_hint(finder: Finder) -> Bool {
   finder.query.is_empty() or finder.found is :matches(matches) and matches.is_empty()
-}
-
-// This shares the separator's line, so that it costs the list no row.
-fn address_hint() {
-  ui.row(gap: 1, () => {
-    ui.label("─ or gva:, gpa: or hpa: and an address", style: ui.theme().muted)
-    ui.column(width: :fill, () => ui.separator())
-  })
 }
 
 fn match_list(regions: [Region], matches: [Size], typed: Str, edit selected: Size, lines: Size) {

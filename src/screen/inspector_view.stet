@@ -6,6 +6,7 @@ import snapshot/permissions { Access }
 import snapshot/region { Region }
 import translation/filter { Filter }
 import translation/span { Backing }
+import ./hint
 import ./inspector { Direction, Inspector, Totals, is_true_to }
 import ./key_help
 import ./name_text
@@ -15,6 +16,9 @@ import ./span_table { Layout, stacked_lines }
 
 const scrollbar_columns = 1
 const border_columns = 2
+
+// This is whole from 44 columns up, as every address is.
+const mark_hint = "! guest allows, host refuses (1+ pages)"
 
 // The panel's lines that are always there: two each of border, summary and separator, and the
 // neighbors.
@@ -70,7 +74,7 @@ fn region_panel(snapshot: Snapshot, edit inspector: Inspector, columns: Size, li
       "{inspector.region_index}",
       () => ui.with_size((width, height) => span_list(edit inspector, width, height)),
     )
-    ui.separator()
+    hint.show(mark_hint)
     ui.row(gap: 2, () => {
       ui.with_size(height: :fixed(1), (width, _) => neighbor(snapshot, inspector, :previous, width))
       ui.with_size(height: :fixed(1), (width, _) => neighbor(snapshot, inspector, :next, width))

@@ -19,6 +19,14 @@ test "a run that the host write-protects is told from one that the guest does" {
   expect selection(driver.press(down.repeat(3))).lines()[0] == "ffffffffc0105000 4K r!-"
 }
 
+test "the region's screen says what the mark means, in the line under the list" {
+  columns = each(44..=80)
+  var driver = drive_example(columns)
+  frame = driver.press("e1drv\r{each("", "w", "wx")}")
+  expect lines(frame)[20].starts_with("─ ! guest allows, host refuses (1+ pages)")
+  expect not lines(frame)[20].contains("…")
+}
+
 test "to a filter, a marked access is one that the run doesn't have" {
   var driver = drive_example()
   runs = listed(driver.press("kernel direct map\r")).filter(row => not row.ends_with(" hole"))
