@@ -3,6 +3,7 @@ import snapshot { Snapshot }
 import translation/lookup { Hit }
 import translation/route { Route, Target }
 import ./notation
+import ./reading
 
 // Stands for what a hit lacks, which mustn't look like a number or like `---`.
 const lacking = "-"
@@ -19,6 +20,8 @@ internal fn virtual(route: Route) -> Text {
 }
 
 internal fn effective_permissions(route: Route) -> Text {
+  claim reading.are_permissions_of_hit(result, route)
+
   if route is :physical_only(_, _) { return lacking }
   effective = route.permissions() else return "hole"
   notation.permissions_text(effective)

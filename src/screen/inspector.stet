@@ -6,7 +6,7 @@ import snapshot/region { Region }
 import translation/filter { Filter }
 import translation/hit_rules { agrees, holds }
 import translation/lookup { Hit }
-import translation/rules { describes, host_frame_for, includes }
+import translation/rules { describes, has_its_marks, host_frame_for, includes }
 import translation/span { Span }
 import ./span_table { Layout }
 
@@ -165,6 +165,7 @@ proof fn clear_filter_keeps_all(filter: Filter, spans: [Span]) {
 // Routes and rows are worked out apart, but both say what the tables do.
 proof fn route_agrees(snapshot: Snapshot, region_index: Size, address: u64, row: Span) {
   require includes(row, address / 4096) and describes(row, snapshot, address / 4096)
+  require has_its_marks(row, snapshot)
   claim {
     route = Hit.in_region(address, region_index).route(snapshot)
     agrees(row, route, route.permissions())

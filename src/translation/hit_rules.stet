@@ -4,6 +4,7 @@ pub module
 
 import snapshot { Snapshot }
 import snapshot/page_table { PageTable, entry_for }
+import snapshot/permissions { Access }
 import snapshot/region { Region }
 import ./effective { Effective }
 import ./lookup { Hit, Space }
@@ -39,7 +40,7 @@ pub spec fn is_route_of(route: Route, snapshot: Snapshot, hit: Hit) -> Bool {
 }
 
 // The row holds the route's byte, and a reader who counted into it would find the same addresses
-// and effective permissions.
+// and effective permissions. The row has every mark that the byte has.
 pub spec fn agrees(row: Span, route: Route, effective: Effective?) -> Bool {
   (:mapped(virtual, _, _) | :not_mapped(virtual)) = route else return false
   offset = virtual - row.first * 4096
@@ -49,6 +50,9 @@ pub spec fn agrees(row: Span, route: Route, effective: Effective?) -> Bool {
       and host.address == host_frame * 4096 + offset
       and effective is some(own)
       and own.allowed == permissions.allowed
+      and every access: Access {
+        if own.marked.allows(access) { permissions.marked.allows(access) }
+      }
     (:host_hole(guest_frame), :mapped(_, guest, none)) =>
       guest.address == guest_frame * 4096 + offset and effective is none
     (:guest_hole, :not_mapped(_)) => effective is none

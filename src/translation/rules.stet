@@ -33,6 +33,19 @@ pub spec fn both_grant(snapshot: Snapshot, page: Int, access: Access) -> Bool {
     and grants(snapshot.host, frame, access)
 }
 
+pub spec fn only_host_refuses(snapshot: Snapshot, page: Int, access: Access) -> Bool {
+  grants(snapshot.guest, page, access) and not both_grant(snapshot, page, access)
+}
+
+// A run is marked for an access exactly when only the host refuses it on one of the run's pages.
+pub spec fn has_its_marks(span: Span, snapshot: Snapshot) -> Bool {
+  :run(_, _, permissions) = span.backing else return true
+  every access: Access {
+    permissions.marked.allows(access)
+      == any page in span.first..span.end { only_host_refuses(snapshot, page, access) }
+  }
+}
+
 // The span says of this page just what the two tables do.
 pub spec fn describes(span: Span, snapshot: Snapshot, page: Int) -> Bool {
   offset = page - span.first

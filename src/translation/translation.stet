@@ -5,7 +5,7 @@ import snapshot { Snapshot }
 import snapshot/page_table { Page, page_of }
 import snapshot/region { Region }
 import ./effective { Effective }
-import ./rules { could_merge, describes, includes, touches }
+import ./rules { could_merge, describes, has_its_marks, includes, touches }
 import ./span { Span }
 
 // Returns the runs and holes of every page that the region touches, in order. The time doesn't
@@ -20,6 +20,9 @@ pub fn spans_of(snapshot: Snapshot, region: Region) -> List<Span> {
   claim every span in result {
     every page in span.first..span.end { describes(span, snapshot, page) }
   }
+
+  // No refusal by the host is left unmarked, and no mark is made up.
+  claim every span in result { has_its_marks(span, snapshot) }
 
   // Each span begins where the one before it ends, and couldn't be merged with it.
   claim every at in 1..result.size {
@@ -52,6 +55,7 @@ pub fn spans_of(snapshot: Snapshot, region: Region) -> List<Span> {
       every other in span.first..span.end { describes(span, snapshot, other) }
     }
 
+    invariant every span in spans { has_its_marks(span, snapshot) }
     invariant every at in 1..spans.size {
       spans[at].first == spans[at - 1].end and not could_merge(snapshot, spans[at].first)
     }
@@ -76,6 +80,7 @@ fn piece_at(snapshot: Snapshot, first: Page, limit: Page) -> Span {
   require first < limit
   claim result.first == first and result.end <= limit
   claim every page in first..result.end { describes(result, snapshot, page) }
+  claim has_its_marks(result, snapshot)
 
   // So there are no more pieces than rows and guest entries, however often memory is mapped.
   claim result.end == limit or is_boundary(snapshot, result.end)
