@@ -11,9 +11,13 @@ Type `e1drv` and press Enter. The region's pages are merged into runs, each with
     ffffffffc0100000   12K  06000000-06002fff  2c9400000-2c9402fff  r-x
     ffffffffc0103000    4K  06003000-06003fff  2c9403000-2c9403fff  r--
     ffffffffc0104000    4K  061ff000-061fffff  2c95ff000-2c95fffff  rw-
-    ffffffffc0105000    4K  06200000-06200fff  2c9600000-2c9600fff  r--
+    ffffffffc0105000    4K  06200000-06200fff  2c9600000-2c9600fff  r!-
     ffffffffc0106000    4K  not mapped         -                    hole
     ffffffffc0107000    4K  0c100000-0c100fff  not backed           hole
+
+Each access shows as its letter if both stages allow it, as `!` if the guest allows it and the host refuses it, and as `-` if the guest refuses it. So a write to the `r--` run is a page fault inside the guest, and a write to the `r!-` run exits to the hypervisor. To the filters, an access that's marked is one that the run doesn't have.
+
+Marks don't split a run, so a run has a `!` if at least one of its pages would. If the guest has one page `rw-` and the next `r--`, and they're in one run on a host that's `r-x`, the run reads `r!-`. To see one page's own marks, look up its address.
 
 A hole is `not mapped` if the guest's table lacks it, and `not backed` if the host's does.
 
@@ -37,8 +41,8 @@ A search that begins with `gva:`, `gpa:` or `hpa:` looks up a guest-virtual, gue
     > hpa:2c9600a10                           2 hits
     ────────────────────────────────────────────────
     Region                    Guest virtual    Perm
-    kernel direct map         ffff888006200a10 r--
-    e1000e driver             ffffffffc0105a10 r--
+    kernel direct map         ffff888006200a10 r!-
+    e1000e driver             ffffffffc0105a10 r!-
     ────────────────────────────────────────────────
     Offset          0x5a10
     Guest virtual   ffffffffc0105a10
@@ -46,7 +50,7 @@ A search that begins with `gva:`, `gpa:` or `hpa:` looks up a guest-virtual, gue
     Host physical   00000002c9600a10
     Permissions     guest rw-  host r-x
 
-Two regions share that page. The details are the selected hit's: the byte is 0x5a10 into the driver, and it's the host that refuses a write. Enter opens the driver at that row, and Esc comes back.
+Two regions share that page. The details are the selected hit's: the byte is 0x5a10 into the driver, and each stage's own permissions show why the write has a `!`. Enter opens the driver at that row, and Esc comes back.
 
 A *route* follows one byte from guest-virtual to guest-physical to host-physical, as far as the tables go.
 - `gva:` has one route, even if it ends in `not mapped` or `not backed`. Its line then says `hole`.
@@ -66,7 +70,7 @@ A snapshot is UTF-8 text. Its first line is `guest-snapshot 1`, and its last rec
 | `guest ADDRESS TARGET SIZE PERMISSIONS` | A leaf entry of the guest's page tables, from a guest-virtual address to a guest-physical one |
 | `host ADDRESS TARGET SIZE PERMISSIONS` | A leaf entry of the host's second-stage tables, from a guest-physical address to a host-physical one |
 
-An address is `0x` and up to 64 bits in hexadecimal. A size is in bytes, as in `4096`, `0x1000`, `4K`, `2M`, `1G` or `1T`. It can't be 0, or take a range past the top of memory. Permissions are three characters, as in `r-x`.
+An address is `0x` and up to 64 bits in hexadecimal. A size is in bytes, as in `4096`, `0x1000`, `4K`, `2M`, `1G` or `1T`. It can't be 0, or take a range past the top of memory. Permissions are three characters, as in `r-x`, and a `!` in them is refused.
 
 An entry's addresses and size are multiples of 4K, so it can stand for a page, a huge page or any consecutive pages. Neither table may map a page twice.
 
@@ -83,6 +87,7 @@ Time and memory go by the entries and rows, and not by a region's size. On one t
 **From the tables to runs and holes.** For any two page tables and any region:
 - Each page that the region touches is in exactly one run or hole, and no other page is in any.
 - Every page of a run has the guest and host frames that the tables give it, and just the permissions that both stages allow.
+- A run is marked for an access exactly when the guest allows it and the host refuses it on at least one of the run's pages.
 - A page is in a hole exactly when a stage doesn't map it, and the hole says which stage.
 - The runs and holes are in order of address, and no two neighbors could be merged. Permissions split a run only where what both stages allow changes.
 - Working them out always ends, and doesn't panic, though it could run out of memory.
@@ -91,10 +96,11 @@ Time and memory go by the entries and rows, and not by a region's size. On one t
 **From the tables to hits.** For any tables and regions that the parser gives, and any address in any of the three spaces:
 - A lookup has every hit that's described above, once each, in that order, and no other.
 - A hit's route has the exact addresses and each stage's permissions that the tables give, and ends just where a stage doesn't map the byte.
-- Opening a region at one of its bytes gives that region's usual runs, holes and totals, with no filter. The selected row holds the byte, and agrees with its route on the addresses, the effective permissions and the kind of hole.
+- Opening a region at one of its bytes gives that region's usual runs, holes and totals, with no filter. The selected row holds the byte, and agrees with its route on the addresses, the permissions that both stages allow and the kind of hole. The row has every mark that the hit has.
+- The permissions for a hit's line have a letter exactly where both stages allow the access, and a `!` exactly where only the guest does. They say `hole` if a stage doesn't map the byte, and `-` if it has no virtual address.
 
 **From runs and holes to text.**
-- A row's text has its exact address, size, guest range, host range and permissions, in that order, or says which stage leaves the hole. The three-line form has the same. No size is rounded.
+- A row's text has its exact address, size, guest range, host range and permissions, in that order, or says which stage leaves the hole. Its permissions have a letter for just the accesses that are allowed, and a `!` for just those that are marked. The three-line form has the same. No size is rounded.
 - The totals are the numbers of runs and of holes, of the pages that the region touches, and of those that both stages map. A filter doesn't change them.
 - A filter keeps exactly the runs that meet it, unchanged and in order, and keeps holes only when it's clear.
 - A jump goes to the next region in that direction, stops at either end, and keeps the filter. Whatever keys are pressed, the runs, holes and totals that the picker holds are those of the open region.
@@ -102,11 +108,11 @@ Time and memory go by the entries and rows, and not by a region's size. On one t
 The claims are written against src/snapshot/format.stet, src/snapshot/words.stet, src/translation/rules.stet, src/translation/hit_rules.stet and src/screen/reading.stet. That those say what this page does is for a reader to judge.
 
 ## What's only tested
-The proofs begin at lines, and end at each row's text, the totals' numbers and each hit's route. Tests cover the rest.
+The proofs begin at lines, and end at each row's text, the totals' numbers, and each hit's route and the text of its permissions. Tests cover the rest.
 - **Before the proofs:** splitting the file into lines, also on a failing disk. The reason and the line number in a refusal, and the order of regions that have the same range.
 - **After them:** putting the text on the screen. Generated regions go from their records to the screen, with addresses up to the top of memory, every permission and both kinds of hole, in both forms. Those tests check the rows, the lines with the totals, and that scrolling up or down, by a row or a page, shows every row of a long region whole. Others check that both screens say so when the terminal is too short.
-- **Around a lookup:** reading the typed address, a hit's offset, the text of its line and details, passing the selected hit to Enter, scrolling its row into sight, and the time. Lookups in generated guests go from their records to the screen, and are compared with a slow model and with the row that Enter selects.
-- **Beside them:** the search by name, what each key does, keys that are typed during the loading, where a filter leaves the selection, the exit codes, and lining up the columns. So are cutting and wrapping long names, and that they never hide a row.
+- **Around a lookup:** reading the typed address, a hit's offset, the rest of its line, its details, passing the selected hit to Enter, scrolling its row into sight, and the time. Lookups in generated guests go from their records to the screen, and are compared with a slow model and with the row that Enter selects.
+- **Beside them:** the search by name, what each key does, keys that are typed during the loading, where a filter leaves the selection, the exit codes, the line that explains `!`, and lining up the columns. So are cutting and wrapping long names, and that they never hide a row.
 
 ## What's checked at run time
 The screen's code and the lookup aren't proved free of panics. An index or an address that's out of range there would panic, and wouldn't be drawn as a wrong number.
