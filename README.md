@@ -80,29 +80,29 @@ Time and memory go by the entries and rows, and not by a region's size. On one t
 **From a file's lines to the tables.** For any lines:
 - They're accepted exactly when they follow the format above, have an `end`, and map no page twice in one table.
 - No accepted line has a CR with more than white space on both sides, so a CR can't hide a record in a comment or a name.
-- The snapshot then has just the regions and entries that the lines give, with the same names, addresses, sizes and permissions, and each entry is in its own stage's table. Looking up a page finds an entry exactly when a line maps it by that entry.
+- The snapshot then has just the regions and entries that the lines give, with the same names, addresses, sizes and permissions, and each entry is in its own stage's table. A table maps a page exactly when a line does, and in the way that the line says.
 - The regions are in order of address, with the larger first where two begin together.
 - Reading a line and building the tables don't panic.
 
 **From the tables to runs and holes.** For any two page tables and any region:
 - Each page that the region touches is in exactly one run or hole, and no other page is in any.
 - Every page of a run has the guest and host frames that the tables give it, and just the permissions that both stages allow.
-- A run is marked for an access exactly when the guest allows it and the host refuses it on at least one of the run's pages.
+- A run has a `!` for an access exactly when the guest allows it and the host refuses it on at least one of the run's pages.
 - A page is in a hole exactly when a stage doesn't map it, and the hole says which stage.
 - The runs and holes are in order of address, and no two neighbors could be merged. Permissions split a run only where what both stages allow changes.
 - Working them out always ends, and doesn't panic, though it could run out of memory.
-- Each step through the region goes on until a row ends or one of the guest's entries begins, however many of the host's entries it passes. How long that takes is only tested.
+- The work goes by the rows and the guest's entries, however finely the host's table is divided. Only part of that is proved: one step can cross any number of the host's entries. The number of steps, and so the time, is only tested.
 
-**From the tables to hits.** For any tables and regions that the parser gives, and any address in any of the three spaces:
+**From the tables to hits.** For any snapshot that's accepted, and any address in any of the three spaces:
 - A lookup has every hit that's described above, once each, in that order, and no other.
 - A hit's route has the exact addresses and each stage's permissions that the tables give, and ends just where a stage doesn't map the byte.
-- Opening a region at one of its bytes gives that region's usual runs, holes and totals, with no filter. The selected row holds the byte, and agrees with its route on the addresses, the permissions that both stages allow and the kind of hole. The row has every mark that the hit has.
+- Opening a region at one of its bytes gives that region's usual runs, holes and totals, with no filter. The selected row holds the byte, and agrees with its route on the addresses, the permissions that both stages allow and the kind of hole. The row has every `!` that the hit has, and may have more from its other pages.
 - The permissions for a hit's line have a letter exactly where both stages allow the access, and a `!` exactly where only the guest does. They say `hole` if a stage doesn't map the byte, and `-` if it has no virtual address.
 
 **From runs and holes to text.**
-- A row's text has its exact address, size, guest range, host range and permissions, in that order, or says which stage leaves the hole. Its permissions have a letter for just the accesses that are allowed, and a `!` for just those that are marked. The three-line form has the same. No size is rounded.
+- A row's text has its exact address, size, guest range, host range and permissions, in that order, or says which stage leaves the hole. Its permissions have just the run's letters and `!` marks. The same goes for the three lines that a row takes in a narrow terminal. No size is rounded.
 - The totals are the numbers of runs and of holes, of the pages that the region touches, and of those that both stages map. A filter doesn't change them.
-- A filter keeps exactly the runs that meet it, unchanged and in order, and keeps holes only when it's clear.
+- A filter keeps exactly the runs that meet it, unchanged and in order. Holes are kept only when there's no filter.
 - A jump goes to the next region in that direction, stops at either end, and keeps the filter. Whatever keys are pressed, the runs, holes and totals that the picker holds are those of the open region.
 
 The claims are written against src/snapshot/format.stet, src/snapshot/words.stet, src/translation/rules.stet, src/translation/hit_rules.stet and src/screen/reading.stet. That those say what this page does is for a reader to judge.
@@ -110,9 +110,9 @@ The claims are written against src/snapshot/format.stet, src/snapshot/words.stet
 ## What's only tested
 The proofs begin at lines, and end at each row's text, the totals' numbers, and each hit's route and the text of its permissions. Tests cover the rest.
 - **Before the proofs:** splitting the file into lines, also on a failing disk. The reason and the line number in a refusal, and the order of regions that have the same range.
-- **After them:** putting the text on the screen. Generated regions go from their records to the screen, with addresses up to the top of memory, every permission and both kinds of hole, in both forms. Those tests check the rows, the lines with the totals, and that scrolling up or down, by a row or a page, shows every row of a long region whole. Others check that both screens say so when the terminal is too short.
+- **After them:** putting the text on the screen. Generated regions go from their records to the screen, with addresses up to the top of memory, every permission and both kinds of hole, as a table and as three-line rows. Those tests check the rows, the lines with the totals, and that scrolling up or down, by a row or a page, shows every row of a long region whole. Others check that both screens say so when the terminal is too short.
 - **Around a lookup:** reading the typed address, a hit's offset, the rest of its line, its details, passing the selected hit to Enter, scrolling its row into sight, and the time. Lookups in generated guests go from their records to the screen, and are compared with a slow model and with the row that Enter selects.
-- **Beside them:** the search by name, what each key does, keys that are typed during the loading, where a filter leaves the selection, the exit codes, the line that explains `!`, and lining up the columns. So are cutting and wrapping long names, and that they never hide a row.
+- **Beside them:** the search by name, that Enter opens the match that's selected, what each key does, keys that are typed during the loading, where a filter leaves the selection, the exit codes, the line that explains `!`, and lining up the columns. So are cutting and wrapping long names, and that they never hide a row.
 
 ## What's checked at run time
 The screen's code and the lookup aren't proved free of panics. An index or an address that's out of range there would panic, and wouldn't be drawn as a wrong number.
