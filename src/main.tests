@@ -2,6 +2,8 @@
 import sockets { FakeSignals }
 import system { FakeDisk, FakeEnv, FakeLog, FakeStdin, FakeStdout }
 import unix { FakeTerminal }
+import extra/tui { Frame }
+import screen/driving { down, escape, lines, selection }
 
 const sample = """
   guest-snapshot 1
@@ -191,4 +193,37 @@ test "a failing disk never gives part of a snapshot" {
     found = load("vm.snap") catch io.Error(_) { return }
     expect (found.regions.size, found.guest.entries.size, found.host.entries.size) == (1, 1, 1)
   })
+}
+
+// Runs the program on the example, and sends it each burst of keys at once, well after the one
+// before. Returns the screen that they leave, or none if they quit.
+fn screen_after(bursts: [Text]) -> Frame? {
+  Fs.files["vm.snap"] = concat([example])
+  (Stdin.input, Stdin.scheduled, Stdout.out) = ([], [], [])
+  for at, keys in bursts + ["\x03"] { Stdin.after(2s * at, keys) }
+  if main() == 0 { return none }
+
+  var pane = tui.Pane.new(80, 24, 0)
+  _ = pane.push(Stdout.out.cut_bytes("\x1b[?1049l").0)  // That code leaves the full screen.
+  pane.frame(0)
+}
+
+fn search_after(bursts: [Text]) -> Text? { lines(try screen_after(bursts))[1] }
+
+test "an Esc that arrives with the next keys clears the search, during the loading or after it" {
+  run_as_written()
+  (keys, search) =
+    each(("ker{escape}nginx", "> nginx 5/11"), ("hpa:7123{escape}gva:10", "> gva:10 1 hit"))
+  expect search_after(each([keys], ["", keys])) == search
+}
+
+test "an Esc that arrives with the next keys goes back from a region, and q doesn't then quit" {
+  run_as_written()
+  expect search_after(["\r{escape}irq"]) == "> irq 0/11"
+}
+
+test "an arrow that arrives with other keys is still an arrow" {
+  run_as_written()
+  frame = screen_after(["e1drv\r{down}"]) else panic("it quit")
+  expect selection(frame).starts_with("ffffffffc0103000 ")
 }

@@ -21,9 +21,9 @@ def wait_for(keyboard, expected):
         drawn += os.read(keyboard, 65536)
 
 
-def play(snapshot, steps, while_loading=lambda keyboard: None):
-    """Types each step's keys and waits for its text. Then it quits from the open region, and
-    returns how many seconds each step took."""
+def play(snapshot, steps, while_loading=lambda keyboard: None, pause=0):
+    """Types each step's keys, waits for its text, and pauses. Then it quits from the open region,
+    and returns how many seconds each step took."""
     seconds = []
     keyboard, terminal = pty.openpty()
     fcntl.ioctl(terminal, termios.TIOCSWINSZ, struct.pack("4H", 24, 80, 0, 0))
@@ -36,6 +36,7 @@ def play(snapshot, steps, while_loading=lambda keyboard: None):
             os.write(keyboard, keys.encode())
             wait_for(keyboard, expected)
             seconds.append(time.monotonic() - start)
+            time.sleep(pause)
 
         os.write(keyboard, b"q")
         try:
@@ -85,6 +86,16 @@ def write_zero_page(path, pages):
         file.write("end\n")
 
 
+def write_slow(path):
+    """The region `all` has 9 million rows, so it takes about a second to open."""
+    with open(path, "w") as file:
+        file.write("guest-snapshot 1\nregion 0x0 1T all\nregion 0x20000000000 4K irq stack\n")
+        for index in range(3000):
+            file.write(f"host {index * 0x1000:#x} {index * 0x2000:#x} 4K rwx\n")
+            file.write(f"guest {index * 0x1000000:#x} 0x0 12000K rw-\n")
+        file.write("end\n")
+
+
 play(EXAMPLE, [
     ("", "virtio_balloon driver"),
     ("e1drv\r", "ffffffffc0105000    4K  06200000-06200fff  2c9600000-2c9600fff  r!-"),
@@ -94,6 +105,14 @@ play(EXAMPLE, [
 
 os.mkfifo("pipe.snap")
 play("pipe.snap", [("", "ffffffffc0100000-ffffffffc0107fff")], type_and_then_fill_pipe)
+
+write_slow("slow.snap")
+play("slow.snap", [
+    ("", "2/2"),
+    *[(key, "") for key in "\r\x1bir"],
+    ("q", "1/2"),
+    ("\r", "0000020000000000-0000020000000fff"),
+], pause=0.2)
 
 write_large("large.snap", pages=1 << 20, regions=100_000)
 play("large.snap", [
