@@ -3,7 +3,7 @@ import sockets { FakeSignals }
 import system { FakeDisk, FakeEnv, FakeLog, FakeStdin, FakeStdout }
 import unix { FakeTerminal }
 import extra/tui { Frame }
-import screen/driving { down, escape, lines, selection }
+import screen/driving { down, end, escape, left, lines, page_down, right, selection, up }
 
 const sample = """
   guest-snapshot 1
@@ -200,7 +200,7 @@ test "a failing disk never gives part of a snapshot" {
 fn screen_after(bursts: [Text]) -> Frame? {
   Fs.files["vm.snap"] = concat([example])
   (Stdin.input, Stdin.scheduled, Stdout.out) = ([], [], [])
-  for at, keys in bursts + ["\x03"] { Stdin.after(2s * at, keys) }
+  for at, burst in bursts + ["\x03"] { Stdin.after(2s * at, burst) }
   if main() == 0 { return none }
 
   var pane = tui.Pane.new(80, 24, 0)
@@ -212,9 +212,9 @@ fn search_after(bursts: [Text]) -> Text? { lines(try screen_after(bursts))[1] }
 
 test "an Esc that arrives with the next keys clears the search, during the loading or after it" {
   run_as_written()
-  (keys, search) =
+  (typed, search) =
     each(("ker{escape}nginx", "> nginx 5/11"), ("hpa:7123{escape}gva:10", "> gva:10 1 hit"))
-  expect search_after(each([keys], ["", keys])) == search
+  expect search_after(each([typed], ["", typed])) == search
 }
 
 test "an Esc that arrives with the next keys goes back from a region, and q doesn't then quit" {
@@ -226,4 +226,34 @@ test "an arrow that arrives with other keys is still an arrow" {
   run_as_written()
   frame = screen_after(["e1drv\r{down}"]) else panic("it quit")
   expect selection(frame).starts_with("ffffffffc0103000 ")
+}
+
+const commands: [Str] = [escape, "\r", "\x7f", "\x15", "\t"]
+const moves: [Str] = [up, down, left, right, end, page_down]
+
+// After an Esc, the last five could begin a terminal's reply.
+const letters: [Str] = ["e", "n", "q", "w", " ", "é", "gva:", "P", "]", "_", "1", "G"]
+
+fn chosen_keys(choices: [u8]) -> List<Text> {
+  keys = letters + commands + moves
+  choices.map(choice => "{keys[Int(choice) % keys.size]}")
+}
+
+// Keys that are typed while the picker is busy all arrive together.
+test "keys that arrive together do what they would have done one at a time" (
+  before: [u8; 3],
+  after: [u8; 3],
+) {
+  run_as_written()
+  typed = ["ker"] + chosen_keys(before) + [escape] + chosen_keys(after)
+  together = screen_after(["", typed.join("")]).map(frame => (lines(frame), selection(frame)))
+  expect together == screen_after(typed).map(frame => (lines(frame), selection(frame)))
+}
+
+test "Esc is a key of its own before any character but [ and O, however soon that follows" {
+  run_as_written()
+  first = Char(u8(each(0x21..0x7f)))
+  if first is '[' | 'O' { return }
+  typed = "{first}{each("1", "G")}"
+  expect search_after(["ker{escape}{typed}"])?.starts_with("> {typed} ") == true
 }
