@@ -41,7 +41,7 @@
 - The three prefixes are named in the line under the search, when the search is empty or no name matches. That costs the list no row.
 - No lookup is refused for its number of hits. Keys wait until it's done.
 - A hit that both stages map shows no letter if they have no permission in common, as in `---` or `-!-`.
-- Keys that are typed while the snapshot loads take effect once it has. The terminal sends such an Enter as Ctrl-J, so Ctrl-J opens a region too. They all arrive together, so an Esc among them is read as Alt with the next key.
+- Keys that are typed while the snapshot loads take effect once it has. The terminal sends such an Enter as Ctrl-J, so Ctrl-J opens a region too.
 - A filter acts on the open region's runs, and not on the list of regions. It hides the holes. It lasts through a jump, and is cleared by going back to the search. The totals above it are always for the whole region.
 - A new filter keeps the selection on its row, or moves it to the next that's shown, or else to the last. A filter that shows no rows keeps my place for the next one. A jump starts at the top.
 - If the table is too wide for the terminal, each run or hole takes three lines. Any address fits in 44 columns, and a line that doesn't fit, unless it's a name, ends in `…`.

@@ -18,6 +18,10 @@ Options is cli.Cli { file as "SNAPSHOT" }
 // How long the program has to finish after a signal such as SIGTERM.
 const time_to_stop = 5s
 
+// Keys that are typed while the picker is busy arrive together, so an Esc among them would be taken
+// for Alt.
+const ui_options = ui.Options { uses_alt: false }
+
 const max_header_bytes = 4096
 
 fn load(path: Path) -> Snapshot {
@@ -37,7 +41,9 @@ fn load(path: Path) -> Snapshot {
 // The picker has no work to lose, so it doesn't pay for a copy of its state at each key.
 fn run_on_screen(edit picker: Picker) -> ui.Ending {
   (ending, received) = terminal.full_screen(time_to_stop, screen => with ScreenIo = screen.io() {
-    ui.run_without_undo((edit provider) => with ui.View = edit provider { picker.show() })
+    ui.run_without_undo(ui_options, (edit provider) => with ui.View = edit provider {
+      picker.show()
+    })
   })
 
   // If a signal stopped the program, it exits by that signal once main has returned.

@@ -27,7 +27,7 @@ pub fn drive_example(columns: Int = 80, height: Int = 24) -> Driver {
 }
 
 pub fn Driver.press(edit self, keys: Str) -> Frame {
-  @session.send_keys(keys)
+  @session.send_keys(keys, uses_alt: false)
   @session.render((edit provider) => with ui.View = edit provider { @picker.show() })
 }
 
