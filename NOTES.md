@@ -1,6 +1,7 @@
 # Notes
 
 ## Open questions about the spec
+- **Should the picker take over the terminal before the snapshot has loaded?** Until then the terminal does its own line editing, so a Backspace straight after an Esc or an arrow erases that key. README.md gives this as a second limit on rule 19, where the ticket gave only the first. Taking over sooner would end it, but the picker would then have to read keys as it loads to notice Ctrl-C, and would take a password that's meant for `<(ssh …)`.
 - **Should a run be split where only its `!` would change?** Take a page that is `rw-` in the guest and the next one, which is `r--`, with consecutive frames that are `r-x` on the host. By themselves they read `r!-` and `r--`. But SPEC.md and rule 5 make them one run, and the ticket that added the mark doesn't mention merging. So they're still one run, which reads `r!-` to keep rule 18, and a lookup shows which of its pages have the mark. A split would make every row exact, but would change rule 5 and the number of runs.
 
 ## Rules that must always hold
@@ -22,6 +23,7 @@
 16. What a hit lacks is never shown as a number or as `---`, and from 44 columns up no address or offset is cut.
 17. A lookup's time goes by the numbers of entries, regions and hits, and never by two of those multiplied, or by a region's size.
 18. An access that the guest allows and the host refuses is never shown as a plain `-` in a run's or a hit's permissions.
+19. Keys that I type while the picker is busy do what they would have done if I had waited, within README.md's limits.
 
 ## Other rules
 - A snapshot holds each stage's leaf entries, for 4K pages and one guest address space. Whatever writes it has to fold the upper levels' permissions into the leaves.
@@ -42,6 +44,7 @@
 - No lookup is refused for its number of hits. Keys wait until it's done.
 - A hit that both stages map shows no letter if they have no permission in common, as in `---` or `-!-`.
 - Keys that are typed while the snapshot loads take effect once it has. The terminal sends such an Enter as Ctrl-J, so Ctrl-J opens a region too.
+- A terminal's reply to another program is ignored if it arrives whole. Typed keys are taken for one only if they arrive together, begin with Esc and `P`, `]` or `_`, and end with Ctrl-G or with Esc and `\`.
 - A filter acts on the open region's runs, and not on the list of regions. It hides the holes. It lasts through a jump, and is cleared by going back to the search. The totals above it are always for the whole region.
 - A new filter keeps the selection on its row, or moves it to the next that's shown, or else to the last. A filter that shows no rows keeps my place for the next one. A jump starts at the top.
 - If the table is too wide for the terminal, each run or hole takes three lines. Any address fits in 44 columns, and a line that doesn't fit, unless it's a name, ends in `…`.

@@ -7,6 +7,7 @@ import screen_io { ScreenIo }
 import snapshot { Parser, Snapshot }
 import terminal
 import extra/term_ui as ui
+import screen/keyboard { Keyboard }
 import screen/picker { Picker }
 import snapshot/problem { Invalid }
 
@@ -41,9 +42,11 @@ fn load(path: Path) -> Snapshot {
 // The picker has no work to lose, so it doesn't pay for a copy of its state at each key.
 fn run_on_screen(edit picker: Picker) -> ui.Ending {
   (ending, received) = terminal.full_screen(time_to_stop, screen => with ScreenIo = screen.io() {
-    ui.run_without_undo(ui_options, (edit provider) => with ui.View = edit provider {
-      picker.show()
-    })
+    with ScreenIo = Keyboard {} {
+      ui.run_without_undo(ui_options, (edit provider) => with ui.View = edit provider {
+        picker.show()
+      })
+    }
   })
 
   // If a signal stopped the program, it exits by that signal once main has returned.

@@ -195,12 +195,12 @@ test "a failing disk never gives part of a snapshot" {
   })
 }
 
-// Runs the program on the example, and sends it each burst of keys at once, well after the one
-// before. Returns the screen that they leave, or none if they quit.
-fn screen_after(bursts: [Text]) -> Frame? {
+// Runs the program on the example, and sends it each burst of keys at once, with a pause between
+// them. Returns the screen that they leave, or none if they quit.
+fn screen_after(bursts: [Text], pause: Duration = 2s) -> Frame? {
   Fs.files["vm.snap"] = concat([example])
   (Stdin.input, Stdin.scheduled, Stdout.out) = ([], [], [])
-  for at, burst in bursts + ["\x03"] { Stdin.after(2s * at, burst) }
+  for at, burst in bursts + ["\x03"] { Stdin.after(pause * at, burst) }
   if main() == 0 { return none }
 
   var pane = tui.Pane.new(80, 24, 0)
@@ -208,7 +208,9 @@ fn screen_after(bursts: [Text]) -> Frame? {
   pane.frame(0)
 }
 
-fn search_after(bursts: [Text]) -> Text? { lines(try screen_after(bursts))[1] }
+fn search_after(bursts: [Text], pause: Duration = 2s) -> Text? {
+  lines(try screen_after(bursts, pause))[1]
+}
 
 test "an Esc that arrives with the next keys clears the search, during the loading or after it" {
   run_as_written()
@@ -256,4 +258,17 @@ test "Esc is a key of its own before any character but [ and O, however soon tha
   if first is '[' | 'O' { return }
   typed = "{first}{each("1", "G")}"
   expect search_after(["ker{escape}{typed}"])?.starts_with("> {typed} ") == true
+}
+
+test "keys that could begin a terminal's reply are keys, wherever a read ends among them" {
+  run_as_written()
+  typed = "ker{escape}{each("P2P", "_GLOBAL")}"
+  at = each(3..=6)
+  expect search_after([typed[..at], typed[at..]], pause: 10ms) == "> {typed[4..]} 0/11"
+}
+
+test "a terminal's reply isn't taken for keys" {
+  run_as_written()
+  reply = each("\x1b]11;rgb:0000/0000/0000\x07", "\x1bP>|XTerm(390)\x1b\\", "\x1b[?62;22c")
+  expect search_after(["e1{reply}drv"]) == "> e1drv 1/11"
 }
