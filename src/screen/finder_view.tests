@@ -1,4 +1,5 @@
 // These tests search drawn names, and read the screen.
+import extra/tui { Frame }
 import ./driving { Driver, down, escape, lines, selection }
 
 // With so few letters, a query often matches some names and not others.
@@ -55,4 +56,43 @@ test "a search lists each matching region once, and Enter opens the selected one
 
   expect listed.sorted() == expected.sorted()
   if query.is_empty() { expect listed == expected }
+}
+
+// The regions have 4K each, from 0x1000 up.
+fn drive_names(names: [Text]) -> Driver {
+  var records = ""
+  for at, name in names { records.add("region 0x{(at + 1).hex(1)}000 4K {name}\n") }
+  Driver(records, 80, names.size + 6)
+}
+
+fn listed_on(frame: Frame) -> List<Text> { lines(frame).filter(line => line.ends_with(" 4K")) }
+
+fn queue_names() -> List<Text> { List.filled_by(64, at => "nic {at / 16} queue {at % 16}") }
+
+test "a whole name selects its region, though others have the same fragments" {
+  var driver = drive_names(queue_names())
+  for at, name in queue_names() {
+    expect selection(driver.press(name)) == "{name} {((at + 1) * 4096).hex(16)} 4K"
+    _ = driver.press(escape)
+  }
+}
+
+test "the other matches keep their order, and so do all if the search is nobody's name" {
+  (typed, first_three) = each(
+    ("nic 3 queue 3", ["nic 3 queue 3", "nic 0 queue 3", "nic 1 queue 3"]),
+    ("queue 3 nic 3", ["nic 0 queue 3", "nic 1 queue 3", "nic 2 queue 3"]),
+  )
+  var driver = drive_names(queue_names())
+  listed = listed_on(driver.press(typed))
+  expect listed.size == 22
+  for at, name in first_three { expect listed[at].starts_with("{name} ") }
+}
+
+test "equal names come first, then those that differ only in capitals, and then the rest" {
+  (typed, pages) =
+    each(("heap", [2, 6, 1, 5, 4, 3][..]), (" heap ", [2, 6, 1, 5, 4, 3][..]), ("Heap", [1][..]))
+  names: List<Text> = ["Heap", "heap", "my heap", "heap 2", "HEAP", "heap"]
+  var driver = drive_names(names)
+  expect listed_on(driver.press(typed))
+    == pages.map(page => "{names[page - 1]} {(page * 4096).hex(16)} 4K")
 }
