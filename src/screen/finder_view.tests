@@ -1,6 +1,8 @@
 // These tests search drawn names, and read the screen.
+import unicode
 import extra/tui { Frame }
 import ./driving { Driver, down, escape, lines, selection }
+import ./query
 
 // With so few letters, a query often matches some names and not others.
 table Letter | spelled: Str {
@@ -95,4 +97,66 @@ test "equal names come first, then those that differ only in capitals, and then 
   var driver = drive_names(names)
   expect listed_on(driver.press(typed))
     == pages.map(page => "{names[page - 1]} {(page * 4096).hex(16)} 4K")
+}
+
+// Names of a few of these often differ only in their order, their capitals or an accent.
+table Part  | spelled: Str {
+  a         | "a"
+  b         | "b"
+  capital_a | "A"
+  e         | "e"
+  accented  | "é"
+  capital_e | "É"
+}
+
+type Phrase = List<Part> where 1 <= it.size <= 3
+
+fn spell_phrase(phrase: Phrase) -> Text { phrase.map(part => "{part.spelled}").join(" ") }
+
+fn without_capitals(name: Str) -> Text { name.replace("A", "a").replace("É", "é") }
+
+test "a name lists its own regions, those with other capitals, and the rest, each in fuzzy order" (
+  drawn: [Phrase; 20],
+  chosen: u8,
+  has_spaces: Bool,
+) {
+  names = drawn.map(phrase => spell_phrase(phrase))
+  name = names[Int(chosen) % names.size]
+  typed = if has_spaces { "  {name} " } else { name }
+  var own = List<Text>(), alike = List<Text>(), rest = List<Text>()
+  for at in fuzzy.query(typed).best_match_indexes(names, names.size) {
+    line = "{names[at]} {((at + 1) * 4096).hex(16)} 4K"
+    if names[at] == name {
+      own.push(line)
+    } else if without_capitals(names[at]) == without_capitals(name) {
+      alike.push(line)
+    } else {
+      rest.push(line)
+    }
+  }
+
+  var driver = drive_names(names)
+  frame = driver.press(typed)
+  expect listed_on(frame) == own + alike + rest and selection(frame) == own[0]
+}
+
+type Repeats = Int where 1 <= it <= 100
+
+// This leaves out the keys, since a name may have characters that can't be typed.
+test "any whole name chooses a region with that name" (words: [Text; 3], repeats: Repeats) {
+  (one, other) = (words[0].repeat(repeats), words[1] + words[2])
+  names = ["{one} {other}", "{other} {one}", "{one}{other}", unicode.upper(one), one]
+  records = names
+    .map(name => "region 0x0 4K {name.replace("\r", "").replace("\n", "")}")
+    .filter(record => record.trim() != "region 0x0 4K")
+  parsed = snapshot.parse("guest-snapshot 1\n{records.join("\n")}\nend")
+  var finder = Finder(parsed.regions)
+  for region in parsed.regions {
+    finder.search(
+      parsed,
+      if query.parse(region.name) is :name { region.name } else { " {region.name}" },
+    )
+    choice = finder.choice(parsed.regions) else panic("{region.name} finds nothing")
+    expect parsed.regions[choice.region_index].name == region.name
+  }
 }
