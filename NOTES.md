@@ -24,6 +24,7 @@
 17. A lookup's time goes by the numbers of entries, regions and hits, and never by two of those multiplied, or by a region's size.
 18. An access that the guest allows and the host refuses is never shown as a plain `-` in a run's or a hit's permissions.
 19. Keys that I type while the picker is busy do what they would have done if I had waited, within README.md's limits.
+20. Typing a region's whole name as a search by name selects a region with that name.
 
 ## Other rules
 - A snapshot holds each stage's leaf entries, for 4K pages and one guest address space. Whatever writes it has to fold the upper levels' permissions into the leaves.
@@ -38,6 +39,7 @@
 - A region that begins or ends inside a page shows that whole page.
 - Regions that begin at the same address are ordered with the larger first, and then as in the file. Jumping stops at the first and last regions, and ignores the search.
 - A search by name ignores case unless it has a capital letter. An empty one lists every region by address.
+- Capitals in any script count for the order of matches. A name that differs from the search in an accent, or in the spaces inside it, is listed with the rest.
 - A search is a lookup only if `gva:`, `gpa:` or `hpa:` is its very start. With a space in front it's by name, which is how to find a region whose name begins like that.
 - An address may have any number of leading zeros, since it's the value that has to fit in 64 bits. It can't have a sign, or a space or `_` inside it.
 - The three prefixes are named in the line under the search, when the search is empty or no name matches. That costs the list no row.

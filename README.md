@@ -35,6 +35,8 @@ A name that doesn't fit loses its middle, in the list, in the title and as a nei
 | | `q` | Quits |
 | Both | ↑ ↓, Page Up, Page Down | Move the selection |
 
+Names that equal the search, apart from spaces around it, are listed first. Next come the matches that differ from it only in capitals, and then the rest, with the best match first.
+
 Keys that you type while the picker is loading, opening a region or looking up an address wait, and then do what they usually do. Esc is a key of its own, however soon the next one follows, so there are no Alt keys: Alt-B is Esc and then `b`. Typing ahead has two limits.
 - An Esc that arrives together with a `[` or an `O` after it may be misread, because that's how the arrows and similar keys begin.
 - Until the snapshot has loaded, the terminal itself echoes and edits what you type, with Backspace, Ctrl-U, Ctrl-W and its other control keys. So a Backspace straight after an Esc erases that Esc, and one after an arrow spoils the arrow.
@@ -116,7 +118,7 @@ The proofs begin at lines, and end at each row's text, the totals' numbers, and 
 - **Before the proofs:** splitting the file into lines, also on a failing disk. The reason and the line number in a refusal, and the order of regions that have the same range.
 - **After them:** putting the text on the screen. Generated regions go from their records to the screen, with addresses up to the top of memory, every permission and both kinds of hole, as a table and as three-line rows. Those tests check the rows, the lines with the totals, and that scrolling up or down, by a row or a page, shows every row of a long region whole. Others check that both screens say so when the terminal is too short.
 - **Around a lookup:** reading the typed address, a hit's offset, the rest of its line, its details, passing the selected hit to Enter, scrolling its row into sight, and the time. Lookups in generated guests go from their records to the screen, and are compared with a slow model and with the row that Enter selects.
-- **Beside them:** the search by name, that Enter opens the match that's selected, what each key does, keys that are typed while the picker is busy, where a filter leaves the selection, the exit codes, the line that explains `!`, and lining up the columns. So are cutting and wrapping long names, and that they never hide a row.
+- **Beside them:** the search by name and the order of its matches, that Enter opens the match that's selected, what each key does, keys that are typed while the picker is busy, where a filter leaves the selection, the exit codes, the line that explains `!`, and lining up the columns. So are cutting and wrapping long names, and that they never hide a row.
 
 ## What's checked at run time
 The screen's code and the lookup aren't proved free of panics. An index or an address that's out of range there would panic, and wouldn't be drawn as a wrong number.

@@ -1,5 +1,6 @@
 // The search for a region, by name or by address. This knows nothing about drawing or keys.
 import snapshot { Snapshot }
+import unicode
 import extra/fuzzy
 import snapshot/region { Region }
 import translation/lookup { Hit }
@@ -53,6 +54,19 @@ internal fn Finder.choice(self, regions: [Region]) -> Choice? {
   }
 }
 
+// Fragments match in any order and either case, so a whole name may score no better than another.
+// The sort is stable, which leaves the best scores first in each group.
 fn ranked(names: [Text], typed: Str) -> List<Size> {
-  fuzzy.query(typed).best_match_indexes(names, names.size)
+  whole_name = typed.trim_chars(" ")
+  var matches = fuzzy.query(typed).best_match_indexes(names, names.size)
+  matches.sort_by_int(index => Int(likeness(names[index], whole_name)))
+  matches
+}
+
+// In the order that they're listed.
+type Likeness = equal | other_capitals | different
+
+fn likeness(name: Str, typed: Str) -> Likeness {
+  if name == typed { return :equal }
+  if unicode.equals_no_case(name, typed) { :other_capitals } else { :different }
 }

@@ -140,10 +140,12 @@ test "a name lists its own regions, those with other capitals, and the rest, eac
   expect listed_on(frame) == own + alike + rest and selection(frame) == own[0]
 }
 
-type Repeats = Int where 1 <= it <= 100
+// Matching takes a name's length times the search's, so these keep both to a few hundred bytes.
+type ShortText = Text where it.size <= 40
+type Repeats = Int where 1 <= it <= 10
 
 // This leaves out the keys, since a name may have characters that can't be typed.
-test "any whole name chooses a region with that name" (words: [Text; 3], repeats: Repeats) {
+test "any whole name chooses a region with that name" (words: [ShortText; 3], repeats: Repeats) {
   (one, other) = (words[0].repeat(repeats), words[1] + words[2])
   names = ["{one} {other}", "{other} {one}", "{one}{other}", unicode.upper(one), one]
   records = names
