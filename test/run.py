@@ -1,6 +1,7 @@
 #!/usr/bin/env python3
 """Types into the built program, $PROGRAM, on a pseudo-terminal: the example, and large snapshots."""
 import fcntl
+import itertools
 import os
 import pty
 import random
@@ -96,6 +97,27 @@ def write_slow(path):
         file.write("end\n")
 
 
+def one_run(pages, host_base):
+    """The host maps the run a page at a time."""
+    head = f"guest-snapshot 1\nregion 0x0 {pages * 4}K all\nguest 0x0 0x0 {pages * 4}K rw-\n"
+    host = (f"host {at:#x} {host_base + at:#x} 4K rwx\n" for at in range(0, pages * 4096, 4096))
+    return f"{head}{''.join(host)}end\n".encode()
+
+
+def expect_refusal_of_changing(contents, change):
+    """Calls `change` with the open file and a count, again and again until the program ends."""
+    Path("changing.snap").write_bytes(contents)
+    command = [os.environ["PROGRAM"], "changing.snap"]
+    with open("changing.snap", "r+b", buffering=0) as file, subprocess.Popen(
+        command, stdin=subprocess.DEVNULL, stdout=subprocess.DEVNULL, stderr=subprocess.PIPE
+    ) as program:
+        for count in itertools.takewhile(lambda _: program.poll() is None, range(6000)):
+            change(file, count)
+            time.sleep(0.01)
+        message = program.stderr.read().decode()
+    assert program.returncode == 1 and "changed while it was being read" in message, message
+
+
 play(EXAMPLE, [
     ("", "virtio_balloon driver"),
     ("e1drv\r", "ffffffffc0105000    4K  06200000-06200fff  2c9600000-2c9600fff  r!-"),
@@ -132,3 +154,15 @@ _, lookup, moves, _ = play("zero.snap", [
 ])
 assert lookup < 2, f"the lookup took {lookup:.1f} s"
 assert moves < 2, f"a hundred moves took {moves:.1f} s"
+
+first, second = one_run(2_000_000, 1 << 40), one_run(2_000_000, 2 << 40)
+assert len(first) == len(second)
+
+
+def overwrite_a_megabyte(file, count):
+    at = count % (len(second) >> 20) << 20
+    os.pwrite(file.fileno(), second[at:at + (1 << 20)], at)
+
+
+expect_refusal_of_changing(first, overwrite_a_megabyte)
+expect_refusal_of_changing(first, lambda file, count: file.truncate(len(first) - 1 - count))
