@@ -3,7 +3,7 @@ import sockets { FakeSignals }
 import system { FakeDisk, FakeEnv, FakeLog, FakeStdin, FakeStdout }
 import unix { FakeTerminal }
 import extra/tui { Frame }
-import screen/driving { down, end, escape, left, lines, page_down, right, selection, up }
+import screen/driving { down, drawn_by, end, escape, left, lines, page_down, right, selection, up }
 
 const sample = """
   guest-snapshot 1
@@ -201,11 +201,7 @@ fn screen_after(bursts: [Text], pause: Duration = 2s) -> Frame? {
   Fs.files["vm.snap"] = concat([example])
   (Stdin.input, Stdin.scheduled, Stdout.out) = ([], [], [])
   for at, burst in bursts + ["\x03"] { Stdin.after(pause * at, burst) }
-  if main() == 0 { return none }
-
-  var pane = tui.Pane.new(80, 24, 0)
-  _ = pane.push(Stdout.out.cut_bytes("\x1b[?1049l").0)  // That code leaves the full screen.
-  pane.frame(0)
+  if main() == 0 { none } else { drawn_by(Stdout.out) }
 }
 
 fn search_after(bursts: [Text], pause: Duration = 2s) -> Text? {

@@ -39,3 +39,10 @@ fn squeezed(text: Str) -> List<Text> {
 pub fn lines(frame: Frame) -> List<Text> { squeezed(frame.text()) }
 
 pub fn selection(frame: Frame) -> Text { squeezed(ui.highlighted_text(frame)).join("\n") }
+
+// The screen that the whole program's output leaves on a terminal.
+pub fn drawn_by(output: [u8]) -> Frame {
+  var pane = tui.Pane.new(80, 24, 0)
+  _ = pane.push(output.cut_bytes("\x1b[?1049l").0)  // That code leaves the full screen.
+  pane.frame(0)
+}
