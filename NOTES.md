@@ -11,7 +11,7 @@
 4. A page that either stage leaves unmapped is listed as a hole, and never joins a run.
 5. No two neighboring runs could be merged.
 6. A filter only hides rows. It never changes one, or hides a run that I asked for.
-7. A snapshot that's cut short, malformed or maps a page twice is refused, so I never see a guess. Any other is accepted, and has just the regions and entries that its lines give.
+7. A snapshot that's cut short, malformed or maps a page twice is refused, so I never see a guess. Any other is accepted, unless rule 21 refuses it, and has just the regions and entries that its lines give.
 8. The totals count the whole region's runs, holes and pages exactly.
 9. Scrolling can bring every row onto the screen, or else the screen says that it has no room.
 10. The time to open a region goes by its rows and the guest's entries, however large it is and however often it maps the same memory.
@@ -25,11 +25,13 @@
 18. An access that the guest allows and the host refuses is never shown as a plain `-` in a run's or a hit's permissions.
 19. Keys that I type while the picker is busy do what they would have done if I had waited, within README.md's limits.
 20. Typing a region's whole name as a search by name selects a region with that name.
+21. An ordinary file whose size or time of modification changes while it's read is refused, and I'm told that it changed.
 
 ## Other rules
 - A snapshot holds each stage's leaf entries, for 4K pages and one guest address space. Whatever writes it has to fold the upper levels' permissions into the leaves.
 - A snapshot's lines end in LF or CR LF, and the file may begin with a byte-order mark. White space around a line is ignored, and an entry's fields may have any ASCII white space between them, including a form feed.
 - A file whose first line isn't UTF-8 is said not to be a snapshot, even if that line has a stray CR. Only the first 4K of that line are looked at.
+- A file that changed during the loading is said to have changed, even if it also has a wrong line, or was only touched or added to.
 - Runs merge on the intersected permissions, even where one stage's differ. A page that is `rw-` in the guest merges with one that is `r--`, if both are `r--` on the host.
 - A run has a `!` if any of its pages in the open region would. A hit has one only if its own page does, so a hit that reads `r--` can open at a row that reads `r!-`. Their letters are always the same.
 - The meaning of `!` is in the line under a region's rows, whether or not any row has one.

@@ -80,6 +80,11 @@ An address is `0x` and up to 64 bits in hexadecimal. A size is in bytes, as in `
 
 An entry's addresses and size are multiples of 4K, so it can stand for a page, a huge page or any consecutive pages. Neither table may map a page twice.
 
+If an ordinary file's size or time of modification changes while it's read, it's refused with exit code 1, and the message says that it changed. A file that's removed, or has another renamed over it, loads as it was. These changes can't be noticed, and may show as a mix of two snapshots:
+- One that keeps the size and the time. A writer may put the time back, as `cp -p` can, or write through a memory mapping, or write within the same tick of the disk's clock as the change before. A tick is a few milliseconds, or 2 s on FAT.
+- One that was begun before the loading, if the writer pauses, or is still in the same write, until the loading ends.
+- Any change to a file that comes through a pipe.
+
 Time and memory go by the entries and rows, and not by a region's size. On one test machine, a snapshot of 16 GiB in scattered 4K pages (8 million entries and 200,000 regions) loaded in 3 s. A region that had all of them opened in 5 s, and the program used 790 MB. A row takes about 80 bytes, and scattered memory that's mapped many times has its rows each time.
 
 ## What's proved
@@ -115,7 +120,7 @@ The claims are written against src/snapshot/format.stet, src/snapshot/words.stet
 
 ## What's only tested
 The proofs begin at lines, and end at each row's text, the totals' numbers, and each hit's route and the text of its permissions. Tests cover the rest.
-- **Before the proofs:** splitting the file into lines, also on a failing disk. The reason and the line number in a refusal, and the order of regions that have the same range.
+- **Before the proofs:** splitting the file into lines, also on a failing disk, and noticing that the file has changed. The reason and the line number in a refusal, and the order of regions that have the same range.
 - **After them:** putting the text on the screen. Generated regions go from their records to the screen, with addresses up to the top of memory, every permission and both kinds of hole, as a table and as three-line rows. Those tests check the rows, the lines with the totals, and that scrolling up or down, by a row or a page, shows every row of a long region whole. Others check that both screens say so when the terminal is too short.
 - **Around a lookup:** reading the typed address, a hit's offset, the rest of its line, its details, passing the selected hit to Enter, scrolling its row into sight, and the time. Lookups in generated guests go from their records to the screen, and are compared with a slow model and with the row that Enter selects.
 - **Beside them:** the search by name and the order of its matches, that Enter opens the match that's selected, what each key does, keys that are typed while the picker is busy, where a filter leaves the selection, the exit codes, the line that explains `!`, and lining up the columns. So are cutting and wrapping long names, and that they never hide a row.

@@ -25,8 +25,32 @@ const ui_options = ui.Options { uses_alt: false }
 
 const max_header_bytes = 4096
 
+data FileChanged {}
+
 fn load(path: Path) -> Snapshot {
-  var parser = Parser.new(), reader = io.reader(path)
+  file = io.open(path)
+  before = file.stat()
+
+  // A change can make a read fail or a line look wrong, and is then the reason to give. That's why
+  // this doesn't use `File.fail_if_changed`.
+  loaded = read_snapshot(file) catch e {
+    check_unchanged(file, before)
+    fail e
+  }
+
+  check_unchanged(file, before)
+  loaded
+}
+
+// This goes by the open file, and not by its name. A pipe changes whenever it's written to.
+fn check_unchanged(file: io.File, before: io.Stat) {
+  if before.kind is not :file { return }
+  now = file.stat()
+  if now.size != before.size or now.modified != before.modified { fail FileChanged {} }
+}
+
+fn read_snapshot(file: io.File) -> Snapshot {
+  var parser = Parser.new(), reader = file.reader()
 
   // A raw memory dump that's given by mistake may go on for gigabytes without a line break.
   first_line = reader.read_line(max_header_bytes) catch io.Error { reason: :too_large, .. } {
@@ -61,6 +85,8 @@ fn main() -> u8 {
     return match e {
       io.Error(reason) => io.report(1, "regionpick: {reason}")
       Invalid(invalid) => io.report(1, "regionpick: {path.display()}: {invalid}")
+      FileChanged(_) =>
+        io.report(1, "regionpick: {path.display()}: the file changed while it was being read")
     }
   }
 
