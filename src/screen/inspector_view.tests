@@ -1,6 +1,6 @@
 // These tests go from a drawn region's records to the text on the screen.
 import extra/tui { Frame }
-import ./driving { Driver, down, end, lines, page_down, page_up, selection, up }
+import ./driving { Driver, down, drive_example, end, lines, page_down, page_up, selection, up }
 import ./plan { Expected, Plan, Row }
 
 // The borders and the scrollbar.
@@ -212,4 +212,17 @@ test "an address that's too wide even for the three-line form ends in an ellipsi
     expect shown[at] == line
       or shown[at].strip_suffix("…") is some(start) and line.starts_with(start)
   }
+}
+
+// Returns every line between the two separators, including blank ones.
+fn list_lines(frame: Frame) -> List<Text> {
+  copy lines(frame).split_where(line => line.starts_with("─"))[1]
+}
+
+test "a list with four lines begins with a row's first line, and leaves the spare one blank" {
+  var driver = drive_example(50, 12)
+  expect list_lines(driver.press("e1drv\r{down}"))
+    == ["ffffffffc0103000 4K r--", "guest 06003000-06003fff", "host 2c9403000-2c9403fff", ""]
+  expect list_lines(driver.press(end))
+    == ["ffffffffc0107000 4K hole", "guest 0c100000-0c100fff", "host not backed", ""]
 }
