@@ -1,6 +1,8 @@
 // These tests go from a drawn region's records to the text on the screen.
 import extra/tui { Frame }
-import ./driving { Driver, down, drive_example, end, lines, page_down, page_up, selection, up }
+import ./driving {
+  Driver, down, drive_example, end, escape, home, lines, page_down, page_up, selection, up,
+}
 import ./plan { Expected, Plan, Row }
 
 // The borders and the scrollbar.
@@ -225,4 +227,41 @@ test "a list with four lines begins with a row's first line, and leaves the spar
     == ["ffffffffc0103000 4K r--", "guest 06003000-06003fff", "host 2c9403000-2c9403fff", ""]
   expect list_lines(driver.press(end))
     == ["ffffffffc0107000 4K hole", "guest 0c100000-0c100fff", "host not backed", ""]
+}
+
+type Height = Int where 9 <= it <= 30
+type RowIndex = Int where 0 <= it < 40
+
+// Every way to move the list, or to change its rows or its room.
+type Action = press(u8) | click(line: Height) | resize(Columns, Height) | open_at(RowIndex)
+
+fn Action.perform(self, edit driver: Driver) -> Frame {
+  (wheel_up, wheel_down) = ("\x1b[<64;5;7M", "\x1b[<65;5;7M")
+  keys = [down, end, up, page_down, page_up, home, wheel_down, wheel_up, "w", "a", "n", "p"]
+  if self is :resize(columns, height) { driver.session.resize((columns, height)) }
+  driver.press(match self {
+    :press(choice) => keys[Int(choice) % keys.size]
+    :click(line) => "\x1b[<0;5;{line - 4}M\x1b[<0;5;{line - 4}m"
+    :resize(_, _) => ""
+    :open_at(row) => "{escape}\x15gva:{row.hex(1)}000\r"
+  })
+}
+
+test "however I got there, a guest or host line is under its row's first, and the selection is whole" (
+  height: Height,
+  actions: [Action; 20],
+) {
+  var records = "region 0x0 160K a\nregion 0x0 160K {"long".repeat(25)}\nhost 0x0 0x0 4K rwx"
+  for page in 0..40 {
+    records.add("\nguest 0x{page.hex(1)}000 0x0 4K {["r--", "rw-"][page % 2]}")
+  }
+
+  var driver = Driver(records, 50, height)
+  _ = driver.press("\r")
+  for action in actions {
+    frame = action.perform(edit driver)
+    if frame.text().contains(too_short) or frame.text().contains("Guest virtual") { continue }
+    for at, line in listed(frame) { expect line.starts_with(["0000", "guest ", "host "][at % 3]) }
+    expect selection(frame).lines().size == 3
+  }
 }
