@@ -26,6 +26,7 @@
 19. Keys that I type while the picker is busy do what they would have done if I had waited, within README.md's limits.
 20. Typing a region's whole name as a search by name selects a region with that name.
 21. An ordinary file whose size or time of modification changes while it's read is refused, and I'm told that it changed.
+22. I never see a row's `guest` or `host` line without its first line.
 
 ## Other rules
 - A snapshot holds each stage's leaf entries, for 4K pages and one guest address space. Whatever writes it has to fold the upper levels' permissions into the leaves.
@@ -51,7 +52,7 @@
 - A terminal's reply to another program is ignored if it arrives whole. Typed keys are taken for one only if they arrive together, begin with Esc and `P`, `]` or `_`, and end with Ctrl-G or with Esc and `\`.
 - A filter acts on the open region's runs, and not on the list of regions. It hides the holes. It lasts through a jump, and is cleared by going back to the search. The totals above it are always for the whole region.
 - A new filter keeps the selection on its row, or moves it to the next that's shown, or else to the last. A filter that shows no rows keeps my place for the next one. A jump starts at the top.
-- If the table is too wide for the terminal, each run or hole takes three lines. Any address fits in 44 columns, and a line that doesn't fit, unless it's a name, ends in `…`.
+- If the table is too wide for the terminal, each run or hole takes three lines. The list then has only whole rows, with any spare lines blank at its bottom, and Page Up and Page Down go by those rows. Any address fits in 44 columns, and a line that doesn't fit, unless it's a name, ends in `…`.
 - A cut name's start and end share the room about equally. No character is split, and the neighbors' arrows and the matched letters that remain still show. A tab in a cut name counts as 8 columns.
 - The full name is broken wherever a line is full, even inside a word, and a tab in it shows as one space. Its lines need room for a whole row below them even while the filter shows none.
 - If there's no room for all of a row's lines, or for one hit and its details, either screen says that the terminal is too short. Enter, Esc, typing, jumping and filtering still work then, but the selection doesn't move.

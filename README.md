@@ -121,7 +121,7 @@ The claims are written against src/snapshot/format.stet, src/snapshot/words.stet
 ## What's only tested
 The proofs begin at lines, and end at each row's text, the totals' numbers, and each hit's route and the text of its permissions. Tests cover the rest.
 - **Before the proofs:** splitting the file into lines, also on a failing disk, and noticing that the file has changed. The reason and the line number in a refusal, and the order of regions that have the same range.
-- **After them:** putting the text on the screen. Generated regions go from their records to the screen, with addresses up to the top of memory, every permission and both kinds of hole, as a table and as three-line rows. Those tests check the rows, the lines with the totals, and that scrolling up or down, by a row or a page, shows every row of a long region whole. Others check that both screens say so when the terminal is too short.
+- **After them:** putting the text on the screen. Generated regions go from their records to the screen, with addresses up to the top of memory, every permission and both kinds of hole, as a table and as three-line rows. Those tests check the rows, the lines with the totals, and that scrolling up or down, by a row or a page, shows every row of a long region whole. Others check that a three-line row never loses its first line, and that both screens say so when the terminal is too short.
 - **Around a lookup:** reading the typed address, a hit's offset, the rest of its line, its details, passing the selected hit to Enter, scrolling its row into sight, and the time. Lookups in generated guests go from their records to the screen, and are compared with a slow model and with the row that Enter selects.
 - **Beside them:** the search by name and the order of its matches, that Enter opens the match that's selected, what each key does, keys that are typed while the picker is busy, where a filter leaves the selection, the exit codes, the line that explains `!`, and lining up the columns. So are cutting and wrapping long names, and that they never hide a row.
 

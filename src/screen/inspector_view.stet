@@ -145,7 +145,11 @@ fn span_list(edit inspector: Inspector, columns: Size, lines: Size) {
     ui.label(inspector.layout.heading(), style: Style { bold: true })
   }
 
-  inspector.selected = ui.list("spans", inspector.rows.size, inspector.selected, index => {
+  // The list scrolls just far enough to put the selection at its bottom, so with any spare lines it
+  // would begin partway through a row.
+  height: ui.Length = if is_wide { :fill } else { :fixed(lines - lines % stacked_lines) }
+  count = inspector.rows.size
+  inspector.selected = ui.list("spans", count, inspector.selected, height: height, index => {
     span = inspector.rows[index]
     style = row_style(span.backing)
     if is_wide {

@@ -132,19 +132,17 @@ const frame_lines = 8
 type Length = Int where 40 <= it <= 120
 type SpareLines = Int where 0 <= it <= 25
 
-// Returns the positions of the rows that are whole on the screen, and of the selected one. The
-// screen has to be full of consecutive lines.
+// Returns the positions of the rows on the screen, and of the selected one. The screen has to have
+// as many consecutive, whole rows as fit.
 fn rows_on(frame: Frame, rows: [Row], is_wide: Bool, room: Int) -> (List<Int>, Int) {
   selected = rows.find_where(row => row.lines(is_wide).join("\n") == selection(frame))
     else panic("the selection isn't a whole row: {selection(frame)}")
-  (shown, all) = (listed(frame), rows.flat_map(row => row.lines(is_wide)))
-  height = all.size / rows.size
-  top = selected * height - (shown.find(all[selected * height]) else panic("it's on the screen"))
-  expect shown == all[top..top + min(room, all.size)]
-
-  var whole = List<Int>()
-  for at in top.ceil_div(height)..(top + shown.size) / height { whole.push(at) }
-  (whole, selected)
+  shown = listed(frame)
+  top = rows.find_where(row => row.lines(is_wide)[0] == shown[0])
+    else panic("the list begins partway through a row: {shown[0]}")
+  count = min(room / rows[0].lines(is_wide).size, rows.size)
+  expect shown == rows[top..top + count].flat_map(row => row.lines(is_wide))
+  (List.filled_by(count, at => top + at), selected)
 }
 
 test "scrolling puts every row of a long region on the screen, whole" (
