@@ -89,3 +89,31 @@ test "a run is marked if any of its pages is, and a hit only for its own page" {
   expect listed(driver.press("\r"))
     == ["0000000000001000 8K 00005000-00006fff 00009000-0000afff r!-"]
 }
+
+const last_page_marked = """
+  region 0x200000 2M a
+  region 0x3ff000 4K b
+  guest 0x200000 0x0 2044K r--
+  guest 0x3ff000 0x1ff000 4K rw-
+  host 0x0 0x40000000 2044K rwx
+  host 0x1ff000 0x401ff000 4K r-x
+  """
+
+// Returns the words in the line under the list.
+fn hint_on(frame: Frame) -> Text { lines(frame)[frame.rows - 4].replace("─", "").trim() }
+
+const explanation = "! guest allows, host refuses (1+ pages)"
+
+test "a run that has its mark from one page says which, and one that's all marked doesn't" {
+  var driver = Driver(last_page_marked, each(44, 80), 24)
+  frame = driver.press("\r")
+  expect lines(frame)[2].starts_with("1 run, 0 holes")
+  expect selection(frame).contains(" 2M ") and selection(frame).contains(" r!-")
+  expect hint_on(frame) == "! on 1 page, first at 00000000003ff000"
+  expect hint_on(driver.press("n")) == explanation
+}
+
+test "a hole, or a run whose pages are alike, keeps the explanation" {
+  var driver = drive_example()
+  expect hint_on(driver.press("e1drv\r{down.repeat(each(0..6))}")) == explanation
+}
