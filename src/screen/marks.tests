@@ -117,3 +117,55 @@ test "a hole, or a run whose pages are alike, keeps the explanation" {
   var driver = drive_example()
   expect hint_on(driver.press("e1drv\r{down.repeat(each(0..6))}")) == explanation
 }
+
+// The host refuses writing and executing, so only `readable` has no mark, and a gap or a page that
+// can't be read ends a run.
+table InGuest | letters: Str {
+  readable    | "r--"
+  writable    | "rw-"
+  executable  | "r-x"
+  unreadable  | "-w-"
+  gap         | ""
+}
+
+type Pages = Int where 1 <= it <= 3
+type Margin = Int where 0 <= it <= 3
+
+// Returns the line under the list for a row, from what the guest allows on each of its pages.
+fn expected_hint(pages: [InGuest], first: Int) -> Text {
+  marked = pages.count(page => page is not :readable | :gap)
+  if marked == 0 or marked == pages.size { return explanation }
+  at = pages.find_where(page => page is not :readable) else panic("a page is marked")
+  "! on {marked.with_noun("page")}, first at {((first + at) * 4096).hex(16)}"
+}
+
+test "the selected run says how many of its pages have a mark, and the first, just if only some do" (
+  entries: [(InGuest, Pages); 8],
+  margins: (Margin, Margin),
+  is_filtered: Bool,
+) {
+  var records = "host 0x0 0x900000 1M r--", pages = List<InGuest>()
+  for (kind, count) in entries {
+    address = "0x{pages.size.hex(1)}000"
+    if kind is not :gap {
+      records.add("\nguest {address} {address} {4 * count}K {kind.letters}")
+    }
+
+    pages.grow_by(count, kind)
+  }
+
+  // The region leaves out some pages at each end, and begins inside a page.
+  (start, end) = (margins.0, pages.size - margins.1)
+  records.add("\nregion 0x{start}800 {(end - start) * 4096 - 0x800} a")
+  var driver = Driver(records, 80, 24)
+  var frame = driver.press(if is_filtered { "\rr" } else { "\r" }), first = start
+  for row in pages[start..end].chunks_by(page => page.letters.first_bytes(1)) {
+    if not is_filtered or row[0].letters.starts_with("r") {
+      expect selection(frame).starts_with((first * 4096).hex(16))
+      expect hint_on(frame) == expected_hint(row, first)
+      frame = driver.press(down)
+    }
+
+    first += row.size
+  }
+}
