@@ -19,6 +19,8 @@ pub fn Permissions.allows(self, access: Access) -> Bool {
   }
 }
 
+pub fn Permissions.is_empty(self) -> Bool { not (@is_readable or @is_writable or @is_executable) }
+
 pub fn Permissions.intersection(self, other: Permissions) -> Permissions {
   claim every access: Access {
     result.allows(access) == (@allows(access) and other.allows(access))
