@@ -2,14 +2,13 @@
 
 ## Open questions about the spec
 - **Should the picker take over the terminal before the snapshot has loaded?** Until then the terminal does its own line editing, so a Backspace straight after an Esc or an arrow erases that key. README.md gives this as a second limit on rule 19, where the ticket gave only the first. Taking over sooner would end it, but the picker would then have to read keys as it loads to notice Ctrl-C, and would take a password that's meant for `<(ssh …)`.
-- **Should a run be split where only its `!` would change?** Take a page that is `rw-` in the guest and the next one, which is `r--`, with consecutive frames that are `r-x` on the host. By themselves they read `r!-` and `r--`. But SPEC.md and rule 5 make them one run, and the ticket that added the mark doesn't mention merging. So they're still one run, which reads `r!-` to keep rule 18, and a lookup shows which of its pages have the mark. A split would make every row exact, but would change rule 5 and the number of runs.
 
 ## Rules that must always hold
 1. Every page of the region that I open is in exactly one run or hole, and no other page is.
 2. The addresses that I see for a page are the ones that the guest's table and then the host's table give.
 3. In a page's permissions, I see a letter exactly where both stages allow the access.
 4. A page that either stage leaves unmapped is listed as a hole, and never joins a run.
-5. No two neighboring runs could be merged.
+5. No two neighboring runs could be merged. A run is never split where only its marks change, and keeps every mark of its pages.
 6. A filter only hides rows. It never changes one, or hides a run that I asked for.
 7. A snapshot that's cut short, malformed or maps a page twice is refused, so I never see a guess. Any other is accepted, unless rule 21 refuses it, and has just the regions and entries that its lines give.
 8. The totals count the whole region's runs, holes and pages exactly.
@@ -18,7 +17,7 @@
 11. No record is ever silently taken as part of a comment or a name because of a CR.
 12. A long name never hides the rows. At any size of terminal, I can reach the rows that I could with a short one.
 13. A lookup lists every hit that the tables and regions give, once each, and no other.
-14. A hit's addresses and effective permissions agree with the row that Enter selects.
+14. A hit and the row that Enter selects agree on addresses and letters, and the row has every mark that the hit has.
 15. Every region shows the same runs, holes and totals, however I reach it.
 16. What a hit lacks is never shown as a number or as `---`, and from 44 columns up no address or offset is cut.
 17. A lookup's time goes by the numbers of entries, regions and hits, and never by two of those multiplied, or by a region's size.
@@ -27,6 +26,7 @@
 20. Typing a region's whole name as a search by name selects a region with that name.
 21. An ordinary file whose size or time of modification changes while it's read is refused, and I'm told that it changed.
 22. I never see a row's `guest` or `host` line without its first line.
+23. When only some of the selected run's pages in the open region have a `!` of their own, I'm told how many, and the first one's guest-virtual address. From 44 columns up, that address isn't cut.
 
 ## Other rules
 - A snapshot holds each stage's leaf entries, for 4K pages and one guest address space. Whatever writes it has to fold the upper levels' permissions into the leaves.
@@ -35,7 +35,8 @@
 - A file that changed during the loading is said to have changed, even if it also has a wrong line, or was only touched or added to.
 - Runs merge on the intersected permissions, even where one stage's differ. A page that is `rw-` in the guest merges with one that is `r--`, if both are `r--` on the host.
 - A run has a `!` if any of its pages in the open region would. A hit has one only if its own page does, so a hit that reads `r--` can open at a row that reads `r!-`. Their letters are always the same.
-- The meaning of `!` is in the line under a region's rows, whether or not any row has one.
+- The meaning of `!` is in the line under a region's rows, whether or not any row has one, unless rule 23 needs that line.
+- A page counts once for rule 23, however many marks it has, and is given by its first byte even if the region begins inside it. A run whose pages all have marks gets no count, even if their marks differ. Where the line is too narrow for a large count, its words are shortened, at most to `! xCOUNT at ADDRESS`.
 - No region is refused for its number of rows. Keys wait until it's open, even Ctrl-C.
 - Holes merge as runs do. Pages that the host doesn't back are one hole only while their guest-physical frames are consecutive.
 - A page that both stages map is in a run even if they have no permission in common. It shows no letter, as in `---` or `-!-`.

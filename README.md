@@ -17,7 +17,11 @@ Type `e1drv` and press Enter. The region's pages are merged into runs, each with
 
 Each access shows as its letter if both stages allow it, as `!` if the guest allows it and the host refuses it, and as `-` if the guest refuses it. So a write to the `r--` run is a page fault inside the guest, and a write to the `r!-` run exits to the hypervisor. To the filters, an access that's marked is one that the run doesn't have.
 
-Marks don't split a run, so a run has a `!` if at least one of its pages would. If the guest has one page `rw-` and the next `r--`, and they're in one run on a host that's `r-x`, the run reads `r!-`. To see one page's own marks, look up its address.
+Marks don't split a run, so a run has a `!` if at least one of its pages would. If the guest has one page `rw-` and the next `r--`, and they're in one run on a host that's `r-x`, the run reads `r!-`. When you select a run in which some pages have a `!` and others have none, the line under the rows counts those that do, within the open region, and gives the first one's guest-virtual address:
+
+    ─ ! on 1 page, first at 00000000003ff000 ──────
+
+Otherwise that line says what `!` means. To see one page's own marks, look up its address.
 
 A hole is `not mapped` if the guest's table lacks it, and `not backed` if the host's does.
 

@@ -97,6 +97,15 @@ def write_slow(path):
         file.write("end\n")
 
 
+def write_alternating(path, pages):
+    """One run, in which every other page has a mark, and then a hole."""
+    with open(path, "w") as file:
+        file.write(f"guest-snapshot 1\nregion 0x0 {pages * 4 + 4}K all\n")
+        for page in range(pages):
+            file.write(f"guest {page * 4096:#x} {page * 4096:#x} 4K {('r--', 'rw-')[page % 2]}\n")
+        file.write(f"host 0x0 0x0 {pages * 4}K r-x\nend\n")
+
+
 def one_run(pages, host_base):
     """The host maps the run a page at a time."""
     head = f"guest-snapshot 1\nregion 0x0 {pages * 4}K all\nguest 0x0 0x0 {pages * 4}K rw-\n"
@@ -154,6 +163,14 @@ _, lookup, moves, _ = play("zero.snap", [
 ])
 assert lookup < 2, f"the lookup took {lookup:.1f} s"
 assert moves < 2, f"a hundred moves took {moves:.1f} s"
+
+write_alternating("alternating.snap", pages=2_000_000)
+_, _, moves = play("alternating.snap", [
+    ("", "1/1"),
+    ("\r", "! on 1,000,000 pages, first at 0000000000001000"),
+    ("\x1b[A" * 200 + "\x1b[B", "! guest allows, host refuses"),
+])
+assert moves < 2, f"two hundred keys on a long run took {moves:.1f} s"
 
 first, second = one_run(2_000_000, 1 << 40), one_run(2_000_000, 2 << 40)
 assert len(first) == len(second)

@@ -6,6 +6,7 @@ import snapshot/region { Region }
 import translation/filter { Filter }
 import translation/hit_rules { agrees, holds }
 import translation/lookup { Hit }
+import translation/marks { MarkedPages }
 import translation/rules { describes, has_its_marks, host_frame_for, includes }
 import translation/span { Span }
 import ./span_table { Layout }
@@ -17,6 +18,8 @@ internal table Direction | step: Int {
 
 internal data Totals { runs: Int, holes: Int, mapped_pages: Int, pages: Int }
 
+data CountedRow { row: Span, marked: MarkedPages? }
+
 internal type Inspector {
   pub readonly region_index: Size,
   pub readonly spans: List<Span>,
@@ -26,6 +29,7 @@ internal type Inspector {
   pub readonly rows: List<Span>,
   pub selected: Size = 0,  // an index of `rows`
   place: Page = 0,         // where the selection was when a filter last replaced some rows
+  last_counted: CountedRow? = none,
 }
   // The rows are the spans that the filter keeps, all of them, unchanged and in order.
   claim @rows == @spans.filter(span => @filter.keeps(span))
@@ -105,6 +109,16 @@ internal fn Inspector.set_filter(edit self, filter: Filter) {
   if not @rows.is_empty() {
     @selected = min(@rows.partition_point(span => span.first < @place), @rows.size - 1)
   }
+}
+
+// Returns none unless only some of the selected run's pages have a mark. A run can have millions of
+// entries, and the view asks several times for each key, so the last answer is kept.
+internal fn Inspector.marked_pages(edit self, snapshot: Snapshot) -> MarkedPages? {
+  row = try @rows.get(@selected)
+  if @last_counted is some(counted) and counted.row == row { return counted.marked }
+  marked = marks.partly_marked(snapshot, row)
+  @last_counted = CountedRow { row, marked }
+  marked
 }
 
 // Neighbors go by address, whatever the search matched.

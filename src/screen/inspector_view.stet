@@ -9,6 +9,7 @@ import translation/span { Backing }
 import ./hint
 import ./inspector { Direction, Inspector, Totals, is_true_to }
 import ./key_help
+import ./mark_text
 import ./name_text
 import ./notation
 import ./room
@@ -16,9 +17,6 @@ import ./span_table { Layout, stacked_lines }
 
 const scrollbar_columns = 1
 const border_columns = 2
-
-// This is whole from 44 columns up, as every address is.
-const mark_hint = "! guest allows, host refuses (1+ pages)"
 
 // The panel's lines that are always there: two each of border, summary and separator, and the
 // neighbors.
@@ -74,7 +72,7 @@ fn region_panel(snapshot: Snapshot, edit inspector: Inspector, columns: Size, li
       "{inspector.region_index}",
       () => ui.with_size((width, height) => span_list(edit inspector, width, height)),
     )
-    hint.show(mark_hint)
+    hint.show(mark_text.words(inspector.marked_pages(snapshot), inside - hint.frame_columns))
     ui.row(gap: 2, () => {
       ui.with_size(height: :fixed(1), (width, _) => neighbor(snapshot, inspector, :previous, width))
       ui.with_size(height: :fixed(1), (width, _) => neighbor(snapshot, inspector, :next, width))

@@ -169,3 +169,22 @@ test "the selected run says how many of its pages have a mark, and the first, ju
     first += row.size
   }
 }
+
+test "from 44 columns up, the count and the address are whole, however many pages have a mark" {
+  (pages, counted) = each(
+    (511, "! on 511 pages, first at"),
+    (99_999_999, "! on 99,999,999 pages, first at"),
+    ((1 << 52) - 1, "! on 4,503,599,627,370,495 pages, first at"),
+  )
+  records = """
+    region 0x0 16777216T a
+    guest 0x0 0x0 4K r--
+    guest 0x1000 0x1000 {4 * pages}K rw-
+    host 0x0 0x0 16777216T r--
+    """
+  columns = each(44..=66)
+  var driver = Driver(records, columns, 24)
+  shown = hint_on(driver.press("\r"))
+  expect shown.ends_with(" 0000000000001000") and shown.replace(",", "").contains("{pages} ")
+  if columns >= counted.size + 22 { expect shown == "{counted} 0000000000001000" }
+}
