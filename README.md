@@ -103,6 +103,7 @@ Time and memory go by the entries and rows, and not by a region's size. On one t
 - Each page that the region touches is in exactly one run or hole, and no other page is in any.
 - Every page of a run has the guest and host frames that the tables give it, and just the permissions that both stages allow.
 - A run has a `!` for an access exactly when the guest allows it and the host refuses it on at least one of the run's pages.
+- A run gets a count of marked pages exactly when some of its pages have a `!` of their own and others have none. The count and the first such page are then exact, and belong to the selected run, whatever was selected before.
 - A page is in a hole exactly when a stage doesn't map it, and the hole says which stage.
 - The runs and holes are in order of address, and no two neighbors could be merged. Permissions split a run only where what both stages allow changes.
 - Working them out always ends, and doesn't panic, though it could run out of memory.
@@ -127,7 +128,7 @@ The proofs begin at lines, and end at each row's text, the totals' numbers, and 
 - **Before the proofs:** splitting the file into lines, also on a failing disk, and noticing that the file has changed. The reason and the line number in a refusal, and the order of regions that have the same range.
 - **After them:** putting the text on the screen. Generated regions go from their records to the screen, with addresses up to the top of memory, every permission and both kinds of hole, as a table and as three-line rows. Those tests check the rows, the lines with the totals, and that scrolling up or down, by a row or a page, shows every row of a long region whole. Others check that a three-line row never loses its first line, and that both screens say so when the terminal is too short.
 - **Around a lookup:** reading the typed address, a hit's offset, the rest of its line, its details, passing the selected hit to Enter, scrolling its row into sight, and the time. Lookups in generated guests go from their records to the screen, and are compared with a slow model and with the row that Enter selects.
-- **Beside them:** the search by name and the order of its matches, that Enter opens the match that's selected, what each key does, keys that are typed while the picker is busy, where a filter leaves the selection, the exit codes, the line that explains `!`, and lining up the columns. So are cutting and wrapping long names, and that they never hide a row.
+- **Beside them:** the search by name and the order of its matches, that Enter opens the match that's selected, what each key does, keys that are typed while the picker is busy, where a filter leaves the selection, the exit codes, the text of the line that explains `!` or counts its pages, and lining up the columns. So are cutting and wrapping long names, and that they never hide a row.
 
 ## What's checked at run time
-The screen's code and the lookup aren't proved free of panics. An index or an address that's out of range there would panic, and wouldn't be drawn as a wrong number.
+The screen's code, the lookup and the counting of marked pages aren't proved free of panics. An index or an address that's out of range there would panic, and wouldn't be drawn as a wrong number.

@@ -7,7 +7,7 @@ import translation/filter { Filter }
 import translation/hit_rules { agrees, holds }
 import translation/lookup { Hit }
 import translation/marks { MarkedPages }
-import translation/rules { describes, has_its_marks, host_frame_for, includes }
+import translation/rules { describes, has_its_marks, host_frame_for, includes, tells_marks }
 import translation/span { Span }
 import ./span_table { Layout }
 
@@ -44,11 +44,14 @@ internal spec fn counts_pages(totals: Totals, snapshot: Snapshot, region: Region
     and totals.mapped_pages == pages.count(page => host_frame_for(snapshot, page) is not none)
 }
 
-// The spans and totals are those of the region that the inspector names.
+// The spans and totals are those of the region that the inspector names, and no count is stale.
 internal spec fn is_true_to(inspector: Inspector, snapshot: Snapshot) -> Bool {
   snapshot.regions.get(inspector.region_index) is some(region)
     and inspector.spans == translation.spans_of(snapshot, region)
     and counts_pages(inspector.totals, snapshot, region)
+    and if inspector.last_counted is some(counted) {
+      tells_marks(counted.marked, counted.row, snapshot)
+    }
 }
 
 internal fn Inspector.new(
@@ -100,7 +103,7 @@ internal fn Inspector.at(snapshot: Snapshot, region_index: Size, address: u64) -
 // A filter that shows no rows leaves the place for the next one.
 internal fn Inspector.set_filter(edit self, filter: Filter) {
   claim @filter == filter and @spans == old @spans and @region_index == old @region_index
-  claim @totals == old @totals
+  claim @totals == old @totals and @last_counted == old @last_counted
 
   if @rows.get(@selected) is some(span) { @place = span.first }
   @filter = filter
@@ -114,6 +117,11 @@ internal fn Inspector.set_filter(edit self, filter: Filter) {
 // Returns none unless only some of the selected run's pages have a mark. A run can have millions of
 // entries, and the view asks several times for each key, so the last answer is kept.
 internal fn Inspector.marked_pages(edit self, snapshot: Snapshot) -> MarkedPages? {
+  claim if is_true_to(old self, snapshot) { is_true_to(self, snapshot) }
+  claim if is_true_to(old self, snapshot) and @rows.get(@selected) is some(shown) {
+    tells_marks(result, shown, snapshot)
+  }
+
   row = try @rows.get(@selected)
   if @last_counted is some(counted) and counted.row == row { return counted.marked }
   marked = marks.partly_marked(snapshot, row)

@@ -56,6 +56,8 @@ internal fn show(snapshot: Snapshot, edit inspector: Inspector) {
 }
 
 fn region_panel(snapshot: Snapshot, edit inspector: Inspector, columns: Size, lines: Size) {
+  claim if is_true_to(old inspector, snapshot) { is_true_to(inspector, snapshot) }
+
   region = snapshot.regions[inspector.region_index]
   inside = columns - border_columns
 

@@ -6,6 +6,7 @@ import snapshot { Snapshot }
 import snapshot/page_table { PageTable, entry_for }
 import snapshot/permissions { Access }
 import snapshot/region { Region }
+import ./marks { MarkedPages }
 import ./span { Span }
 
 pub spec fn touches(region: Region, page: Int) -> Bool {
@@ -46,6 +47,16 @@ pub spec fn has_its_marks(span: Span, snapshot: Snapshot) -> Bool {
   }
 }
 
+// The page would show a `!` if it were a run by itself.
+pub spec fn has_own_mark(snapshot: Snapshot, page: Int) -> Bool {
+  host_frame_for(snapshot, page) is not none
+    and any access: Access { only_host_refuses(snapshot, page, access) }
+}
+
+pub spec fn count_marked(snapshot: Snapshot, first: Int, end: Int) -> Int {
+  range_list(first, end).count(page => has_own_mark(snapshot, page))
+}
+
 // The span says of this page just what the two tables do.
 pub spec fn describes(span: Span, snapshot: Snapshot, page: Int) -> Bool {
   offset = page - span.first
@@ -60,6 +71,22 @@ pub spec fn describes(span: Span, snapshot: Snapshot, page: Int) -> Bool {
       and host_frame_for(snapshot, page) is none
     :guest_hole => frame_for(snapshot.guest, page) is none
   }
+}
+
+pub spec fn is_row(span: Span, snapshot: Snapshot) -> Bool {
+  has_its_marks(span, snapshot)
+    and every page in span.first..span.end { describes(span, snapshot, page) }
+}
+
+// There's an answer just when some of the span's pages have a mark and others have none.
+pub spec fn tells_marks(answer: MarkedPages?, span: Span, snapshot: Snapshot) -> Bool {
+  count = count_marked(snapshot, span.first, span.end)
+  marked = answer else return count == 0 or count == span.end - span.first
+  0 < count < span.end - span.first
+    and marked.count == count
+    and span.first <= marked.first < span.end
+    and has_own_mark(snapshot, marked.first)
+    and count_marked(snapshot, span.first, marked.first) == 0
 }
 
 pub spec fn is_next(before: Int?, after: Int?) -> Bool {
