@@ -124,7 +124,7 @@ Time and memory go by the entries and rows, and not by a region's size. On one t
 The claims are written against src/snapshot/format.stet, src/snapshot/words.stet, src/translation/rules.stet, src/translation/hit_rules.stet and src/screen/reading.stet. That those say what this page does is for a reader to judge.
 
 ## What's only tested
-The proofs begin at lines, and end at each row's text, the totals' numbers, and each hit's route and the text of its permissions. Tests cover the rest.
+The proofs begin at lines, and end at each row's text, the totals' numbers, the count of a run's marked pages, and each hit's route and the text of its permissions. Tests cover the rest.
 - **Before the proofs:** splitting the file into lines, also on a failing disk, and noticing that the file has changed. The reason and the line number in a refusal, and the order of regions that have the same range.
 - **After them:** putting the text on the screen. Generated regions go from their records to the screen, with addresses up to the top of memory, every permission and both kinds of hole, as a table and as three-line rows. Those tests check the rows, the lines with the totals, and that scrolling up or down, by a row or a page, shows every row of a long region whole. Others check that a three-line row never loses its first line, and that both screens say so when the terminal is too short.
 - **Around a lookup:** reading the typed address, a hit's offset, the rest of its line, its details, passing the selected hit to Enter, scrolling its row into sight, and the time. Lookups in generated guests go from their records to the screen, and are compared with a slow model and with the row that Enter selects.
