@@ -3,13 +3,14 @@ import sim
 import tasks
 import screen/driving { drawn_by, lines }
 import server/scenarios { main_host, start_command, write_file }
+import snapshot/samples { file_of }
 import ./main
 
 // This is one run, and takes several reads. Any two of them have the same length.
 fn one_run(host_digit: Int) -> Text {
   host =
     List.filled_by(500, page => "host 0x{page.hex(3)}000 0x{host_digit}{page.hex(4)}000 4K rwx")
-  "guest-snapshot 1\nregion 0x0 2000K all\nguest 0x0 0x0 2000K rw-\n{host.join("\n")}\nend\n"
+  file_of("region 0x0 2000K all\nguest 0x0 0x0 2000K rw-\n{host.join("\n")}")
 }
 
 // What another program may do to the file.

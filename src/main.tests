@@ -3,7 +3,10 @@ import sockets { FakeSignals }
 import system { FakeDisk, FakeEnv, FakeLog, FakeStdin, FakeStdout }
 import unix { FakeTerminal }
 import extra/tui { Frame }
-import screen/driving { down, drawn_by, end, escape, left, lines, page_down, right, selection, up }
+import screen/driving {
+  down, drawn_by, end, escape, example, left, lines, page_down, right, selection, up,
+}
+import snapshot/samples { file_of }
 
 const sample = """
   guest-snapshot 1
@@ -67,24 +70,22 @@ test "it says so if the file is missing" {
 }
 
 test "it says which line of a snapshot is wrong, and draws nothing" {
-  Fs.files["vm.snap"] = copy "guest-snapshot 1\nregion 0x0 4K\nend".bytes
+  Fs.files["vm.snap"] = file_of("region 0x0 4K").into_bytes()
   expect main() == 1 and Stdout.out.is_empty()
   expect Log.lines == ["regionpick: vm.snap: line 2: expected `region ADDRESS SIZE NAME`"]
 }
 
 test "a ! in a snapshot's permissions is refused" {
   line = "{each("guest", "host")} 0x1000 0x5000 4K {each("r!-", "!wx", "rw!")}"
-  Fs.files["vm.snap"] = concat(["guest-snapshot 1\n", line, "\nend\n"])
+  Fs.files["vm.snap"] = file_of(line).into_bytes()
   expect main() == 1
     and Log.lines
       == ["regionpick: vm.snap: line 2: permissions are r or -, then w or -, and then x or -"]
 }
 
 fn heap_with_host_after(line_break: Str) -> List<u8> {
-  concat([
-    "guest-snapshot 1\nregion 0x1000 8K heap\nguest 0x1000 0x5000 8K rw-\n",
-    "# host tables{line_break}host 0x5000 0x9000 8K rwx\nend\n",
-  ])
+  heap = "region 0x1000 8K heap\nguest 0x1000 0x5000 8K rw-"
+  file_of("{heap}\n# host tables{line_break}host 0x5000 0x9000 8K rwx").into_bytes()
 }
 
 fn stray_cr_at(line_number: Int) -> Text {
@@ -109,7 +110,7 @@ test "a record after CR LF is read" {
 test "a CR inside a region or an entry is stray too" {
   Stdin.after(1s, "\x03")
   line = each("region 0x1000 8K heap\rguest 0x1000 0x5000 8K rw-", "guest 0x1000\r0x5000 8K rw-")
-  Fs.files["vm.snap"] = concat(["guest-snapshot 1\n", line, "\nend\n"])
+  Fs.files["vm.snap"] = file_of(line).into_bytes()
   expect main() == 1 and Log.lines == [stray_cr_at(2)]
 }
 
@@ -128,8 +129,6 @@ test "the CR LF after a long first line isn't taken for a stray CR" {
   Fs.files["vm.snap"] = concat(["x".repeat(each(4090..4100)), "\r\nmore\r\n"])
   expect main() == 1 and Log.lines[0].contains("line 1: this isn't a snapshot")
 }
-
-const example: Str = embed "../examples/linux-guest.snap"
 
 test "a CR at the end of a line is harmless" {
   run_as_written()

@@ -1,7 +1,8 @@
 // Types into the picker, with no terminal, and reads its screen.
-import snapshot
+import snapshot { Snapshot }
 import extra/term_ui as ui
 import extra/tui { Frame }
+import snapshot/samples { snapshot_of }
 import ./picker { Picker }
 
 pub const up = "\x1b[A"
@@ -14,17 +15,20 @@ pub const home = "\x1b[H"
 pub const end = "\x1b[F"
 pub const escape = "\x1b"
 
+pub const example: Str = embed "../../examples/linux-guest.snap"
+
 pub data Driver { picker: Picker, session: ui.Session }
 
-pub fn Driver.new(records: Str, columns: Int, height: Int) -> Driver {
-  parsed = snapshot.parse("guest-snapshot 1\n{records}\nend")
-  Driver { picker: Picker(parsed), session: ui.Session.new((columns, height)) }
+fn Driver.of(take snapshot: Snapshot, columns: Int, height: Int) -> Driver {
+  Driver { picker: Picker(snapshot), session: ui.Session.new((columns, height)) }
 }
 
-const example: Str = embed "../../examples/linux-guest.snap"
+pub fn Driver.new(records: Str, columns: Int, height: Int) -> Driver {
+  Driver.of(snapshot_of(records), columns, height)
+}
 
 pub fn drive_example(columns: Int = 80, height: Int = 24) -> Driver {
-  Driver(example.trim().trim_prefix("guest-snapshot 1").trim_suffix("end"), columns, height)
+  Driver.of(snapshot.parse(example), columns, height)
 }
 
 pub fn Driver.press(edit self, keys: Str) -> Frame {

@@ -1,6 +1,7 @@
 // These tests search drawn names, and read the screen.
 import unicode
 import extra/tui { Frame }
+import snapshot/samples { snapshot_of }
 import ./driving { Driver, down, escape, lines, selection }
 import ./query
 
@@ -151,7 +152,7 @@ test "any whole name chooses a region with that name" (words: [ShortText; 3], re
   records = names
     .map(name => "region 0x0 4K {name.replace("\r", "").replace("\n", "")}")
     .filter(record => record.trim() != "region 0x0 4K")
-  parsed = snapshot.parse("guest-snapshot 1\n{records.join("\n")}\nend")
+  parsed = snapshot_of(records.join("\n"))
   var finder = Finder(parsed.regions)
   for region in parsed.regions {
     finder.search(

@@ -1,13 +1,12 @@
 import ./permissions { Permissions }
-
-fn parse_records(records: Str) -> Snapshot { parse("guest-snapshot 1\n{records}\nend\n") }
+import ./samples { snapshot_of }
 
 fn summary(entry: Entry) -> Text {
   "{entry.first.hex(1)}..{entry.end.hex(1)} to {entry.frame.hex(1)} {entry.permissions.letters()}"
 }
 
 test "a region's name is the rest of its line" {
-  expect parse_records("  region\t0x1010  16   heap #2  (café) ").regions
+  expect snapshot_of("  region\t0x1010  16   heap #2  (café) ").regions
     == [Region { name: "heap #2  (café)", first: 0x1010, last: 0x101f }]
 }
 
@@ -17,7 +16,7 @@ test "comments, blank lines and CR LF are allowed" {
 }
 
 test "regions are put in order of address, outer before inner, and ties keep the file's order" {
-  found = parse_records("""
+  found = snapshot_of("""
     region 0xffff800000000000 4K high
     region 0x1000 4K inner
     region 0x1000 4K alias
@@ -49,11 +48,11 @@ test "a malformed line is refused, with its number" {
     ("guest 0xfffffffffffff000 0x0 8K rwx", Problem.past_the_top),
     ("host 0x0 0xfffffffffffff000 8K rwx", Problem.past_the_top),
   )
-  expect parse_records("# note\n{record}") fails Invalid { line_number: 3, problem }
+  expect snapshot_of("# note\n{record}") fails Invalid { line_number: 3, problem }
 }
 
 test "each entry goes into its own stage's table" {
-  found = parse_records("""
+  found = snapshot_of("""
     host 0x200000 0x40000000 2M r-x
     guest 0xfffffffffffff000 0x5000 4K rw-
     guest 0x200000 0x5000 8K ---
@@ -66,13 +65,13 @@ test "each entry goes into its own stage's table" {
 test "a page that one table maps twice is refused, at the later line" {
   stage = each("guest", "host")
   (one, other) = each(("0x0 0x0 2M", "0x1000 0x1000 4K"), ("0x1ff000 0x0 4K", "0x0 0x0 2M"))
-  expect parse_records(
+  expect snapshot_of(
     "{stage} {one} rwx\n{stage} {other} rwx\n{stage} 0x400000 0x0 4K rwx"
   ) fails Invalid { line_number: 3, problem: :mapped_twice }
 }
 
 test "a record after the end is refused" {
-  expect parse_records("end\nregion 0x0 1 a") fails Invalid { line_number: 3, problem: :after_end }
+  expect snapshot_of("end\nregion 0x0 1 a") fails Invalid { line_number: 3, problem: :after_end }
 }
 
 test "a name that isn't UTF-8 is refused" {
@@ -206,7 +205,7 @@ fn regions_in(records: [Record]) -> List<Region> {
 }
 
 fn parse_drawn(records: [Record]) -> Snapshot {
-  parse_records(records.map(record => record.line()).join("\n"))
+  snapshot_of(records.map(record => record.line()).join("\n"))
 }
 
 test "a snapshot holds just what its lines give, and one bad record gets it refused" (

@@ -1,7 +1,6 @@
+import snapshot/samples { snapshot_of }
 import ./route { Target }
 import ./small_guest { ModelHit, ModelRegion, ModelTarget, SmallGuest, offsets, pages }
-
-fn parse(records: Str) -> Snapshot { snapshot.parse("guest-snapshot 1\n{records}\nend") }
 
 fn modeled_target(target: Target?) -> ModelTarget? {
   target.map(known => ModelTarget { address: known.address, letters: known.permissions.letters() })
@@ -28,7 +27,7 @@ fn modeled(hit: Hit, parsed: Snapshot) -> ModelHit {
 }
 
 test "every lookup agrees with trying each page and each region" (small: SmallGuest) {
-  parsed = parse(small.records())
+  parsed = snapshot_of(small.records())
   for space in Space.all {
     for page in 0..pages {
       for offset in offsets {
@@ -40,7 +39,7 @@ test "every lookup agrees with trying each page and each region" (small: SmallGu
 }
 
 test "the smaller region comes first, and equal sizes keep the order of the list" {
-  parsed = parse("""
+  parsed = snapshot_of("""
     region 0x10 32 later
     region 0x0 16777216T everything
     region 0x8 32 twin
@@ -53,7 +52,7 @@ test "the smaller region comes first, and equal sizes keep the order of the list
 }
 
 test "one entry can hold several aliases of a host page, and map the whole address space" {
-  parsed = parse("""
+  parsed = snapshot_of("""
     guest 0x0 0x0 16777216T rwx
     host 0xfffffffffffff000 0x7000 4K r--
     host 0x0 0x0 1T r--
@@ -71,7 +70,7 @@ test "a page that's mapped many times at both stages, among many regions, is loo
     records.add("guest 0x{at.hex(1)}000 0x0 4K rw-\nhost 0x{at.hex(1)}000 0x7000 4K r--\n")
   }
 
-  hits = hits_at(parse(records), :host_physical, 0x7123)
+  hits = hits_at(snapshot_of(records), :host_physical, 0x7123)
   expect hits[..count] == List.filled_by(count, at => Hit.in_region(u64(at * 4096 + 0x123), 2 * at))
   expect hits[count..] == List.filled_by(count - 1, at => Hit.no_virtual(u64(at * 4096 + 0x1123)))
 }

@@ -1,7 +1,8 @@
 import translation
+import snapshot/samples { snapshot_of }
 
 fn marked_in(range: Str, entries: [Str]) -> List<MarkedPages?> {
-  parsed = snapshot.parse("guest-snapshot 1\nregion {range} a\n{entries.join("\n")}\nend")
+  parsed = snapshot_of("region {range} a\n{entries.join("\n")}")
   translation.spans_of(parsed, parsed.regions[0]).map(span => partly_marked(parsed, span))
 }
 

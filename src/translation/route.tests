@@ -1,13 +1,12 @@
 import snapshot/permissions
+import snapshot/samples { snapshot_of }
 
 fn sample() -> Snapshot {
-  snapshot.parse("""
-    guest-snapshot 1
+  snapshot_of("""
     guest 0x1000 0x5000 12K rw-
     guest 0xfffffffffffff000 0x0 4K -w-
     host 0x4000 0x9000 12K r-x
     host 0x0 0xfffffffffffff000 4K r--
-    end
     """)
 }
 

@@ -1,10 +1,11 @@
 import snapshot/page_table { page_count }
 import snapshot/permissions { Permissions }
+import snapshot/samples { snapshot_of }
 import ./span { Backing }
 
 // Translates the region that's given as "ADDRESS SIZE".
 fn translate(range: Str, entries: [Str]) -> List<Span> {
-  parsed = snapshot.parse("guest-snapshot 1\nregion {range} test\n{entries.join("\n")}\nend")
+  parsed = snapshot_of("region {range} test\n{entries.join("\n")}")
   spans_of(parsed, parsed.regions[0])
 }
 
