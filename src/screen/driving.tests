@@ -45,6 +45,26 @@ pub fn lines(frame: Frame) -> List<Text> { squeezed(frame.text()) }
 
 pub fn selection(frame: Frame) -> Text { squeezed(ui.highlighted_text(frame)).join("\n") }
 
+// Returns every line that either screen has for its list, between the first separator and the next
+// one or the border.
+pub fn list_area(frame: Frame) -> List<Text> {
+  copy lines(frame).split_where(line => line.starts_with("─") or line.starts_with("╰"))[1]
+}
+
+const headings: [Str] = [
+  "Region Guest virtual Size",
+  "Region Guest virtual Perm",
+  "Guest virtual Size Guest physical Host physical Perm",
+]
+
+// Returns what's in that area, without a heading or the blank lines at the bottom.
+pub fn listed(frame: Frame) -> List<Text> {
+  var shown = list_area(frame)
+  if shown.first() is some(top) and headings.has(top) { shown.remove(0) }
+  while shown.last() == "" { _ = shown.pop() }
+  shown
+}
+
 // The screen that the whole program's output leaves on a terminal.
 pub fn drawn_by(output: [u8]) -> Frame {
   var pane = tui.Pane.new(80, 24, 0)

@@ -1,8 +1,7 @@
 // These tests search drawn names, and read the screen.
 import unicode
-import extra/tui { Frame }
 import snapshot/samples { snapshot_of }
-import ./driving { Driver, down, escape, lines, selection }
+import ./driving { Driver, down, escape, lines, listed, selection }
 import ./query
 
 // With so few letters, a query often matches some names and not others.
@@ -45,11 +44,11 @@ test "a search lists each matching region once, and Enter opens the selected one
     if is_match(name, query) { expected.push("{name} {(at * 4096).hex(16)} 4K") }
   }
 
-  var driver = Driver(records, 60, 12), listed = List<Text>()
+  var driver = Driver(records, 60, 12), visited = List<Text>()
   var frame = driver.press(query)
   expect lines(frame)[1].ends_with(" {expected.size}/{names.size}")
   for _ in expected {
-    listed.push(selection(frame))
+    visited.push(selection(frame))
     [name, address, _] = selection(frame).words().list() else panic("a region has three cells")
     opened = lines(driver.press("\r"))
     expect opened[0].starts_with("╭ {name} ─") and opened[1].starts_with("{address}-")
@@ -57,8 +56,8 @@ test "a search lists each matching region once, and Enter opens the selected one
     frame = driver.press(down)
   }
 
-  expect listed.sorted() == expected.sorted()
-  if query.is_empty() { expect listed == expected }
+  expect visited.sorted() == expected.sorted()
+  if query.is_empty() { expect visited == expected }
 }
 
 // The regions have 4K each, from 0x1000 up.
@@ -67,8 +66,6 @@ fn drive_names(names: [Text]) -> Driver {
   for at, name in names { records.add("region 0x{(at + 1).hex(1)}000 4K {name}\n") }
   Driver(records, 80, names.size + 6)
 }
-
-fn listed_on(frame: Frame) -> List<Text> { lines(frame).filter(line => line.ends_with(" 4K")) }
 
 fn queue_names() -> List<Text> { List.filled_by(64, at => "nic {at / 16} queue {at % 16}") }
 
@@ -86,9 +83,9 @@ test "the other matches keep their order, and so do all if the search is nobody'
     ("queue 3 nic 3", ["nic 0 queue 3", "nic 1 queue 3", "nic 2 queue 3"]),
   )
   var driver = drive_names(queue_names())
-  listed = listed_on(driver.press(typed))
-  expect listed.size == 22
-  for at, name in first_three { expect listed[at].starts_with("{name} ") }
+  shown = listed(driver.press(typed))
+  expect shown.size == 22
+  for at, name in first_three { expect shown[at].starts_with("{name} ") }
 }
 
 test "equal names come first, then those that differ only in capitals, and then the rest" {
@@ -96,7 +93,7 @@ test "equal names come first, then those that differ only in capitals, and then 
     each(("heap", [2, 6, 1, 5, 4, 3][..]), (" heap ", [2, 6, 1, 5, 4, 3][..]), ("Heap", [1][..]))
   names: List<Text> = ["Heap", "heap", "my heap", "heap 2", "HEAP", "heap"]
   var driver = drive_names(names)
-  expect listed_on(driver.press(typed))
+  expect listed(driver.press(typed))
     == pages.map(page => "{names[page - 1]} {(page * 4096).hex(16)} 4K")
 }
 
@@ -138,7 +135,7 @@ test "a name lists its own regions, those with other capitals, and the rest, eac
 
   var driver = drive_names(names)
   frame = driver.press(typed)
-  expect listed_on(frame) == own + alike + rest and selection(frame) == own[0]
+  expect listed(frame) == own + alike + rest and selection(frame) == own[0]
 }
 
 // Matching takes a name's length times the search's, so these keep both to a few hundred bytes.

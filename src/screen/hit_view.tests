@@ -2,11 +2,8 @@
 import extra/tui { Frame }
 import translation/lookup { Space }
 import translation/small_guest { ModelHit, SmallGuest, offsets, pages }
-import ./driving { Driver, down, drive_example, escape, left, lines, page_down, right, selection }
-
-// Returns the lines of the list, below its heading.
-fn listed(frame: Frame) -> List<Text> {
-  copy lines(frame)[4..].split_where(line => line == "" or line.starts_with("─"))[0]
+import ./driving {
+  Driver, down, drive_example, escape, left, lines, listed, page_down, right, selection,
 }
 
 // Returns the lines between the last separator and the border.
@@ -68,7 +65,8 @@ test "it says so if nothing maps to a host-physical address" {
 test "a bad address lists nothing, and the screen says what's expected" {
   var driver = drive_example(columns: each(44, 80))
   frame = driver.press(each("gva:", "gva:0x", "gva:12g4", "gpa:1 2", "hpa:10000000000000000"))
-  expect lines(frame)[3] == "Expected a 64-bit hexadecimal address." and listed(frame) == []
+  expect listed(frame) == ["Expected a 64-bit hexadecimal address."]
+  expect lines(frame)[3] == listed(frame)[0]
   expect driver.press("\r").text() == frame.text()
 }
 

@@ -1,7 +1,8 @@
 // These tests go from a drawn region's records to the text on the screen.
 import extra/tui { Frame }
 import ./driving {
-  Driver, down, drive_example, end, escape, home, lines, page_down, page_up, selection, up,
+  Driver, down, drive_example, end, escape, home, lines, list_area, listed, page_down, page_up,
+  selection, up,
 }
 import ./plan { Expected, Plan, Row }
 
@@ -22,13 +23,6 @@ fn Width.columns(self, expected: Expected) -> Int {
 
 fn is_wide_at(columns: Int, expected: Expected) -> Bool {
   expected.table_width + frame_columns <= columns
-}
-
-// Returns the lines between the two separators, without the heading or any blank ones.
-fn listed(frame: Frame) -> List<Text> {
-  lines(frame)
-    .split_where(line => line.starts_with("─"))[1]
-    .filter(line => line != "" and line != "Guest virtual Size Guest physical Host physical Perm")
 }
 
 fn summary_on(frame: Frame) -> List<Text> { frame.text().lines()[1..3].map(line => "{line}") }
@@ -214,16 +208,11 @@ test "an address that's too wide even for the three-line form ends in an ellipsi
   }
 }
 
-// Returns every line between the two separators, including blank ones.
-fn list_lines(frame: Frame) -> List<Text> {
-  copy lines(frame).split_where(line => line.starts_with("─"))[1]
-}
-
 test "a list with four lines begins with a row's first line, and leaves the spare one blank" {
   var driver = drive_example(50, 12)
-  expect list_lines(driver.press("e1drv\r{down}"))
+  expect list_area(driver.press("e1drv\r{down}"))
     == ["ffffffffc0103000 4K r--", "guest 06003000-06003fff", "host 2c9403000-2c9403fff", ""]
-  expect list_lines(driver.press(end))
+  expect list_area(driver.press(end))
     == ["ffffffffc0107000 4K hole", "guest 0c100000-0c100fff", "host not backed", ""]
 }
 

@@ -1,11 +1,6 @@
 // These tests read the `!` that stands for an access which only the host refuses.
 import extra/tui { Frame }
-import ./driving { Driver, down, drive_example, lines, selection }
-
-// Returns the lines of either screen's list, below its heading.
-fn listed(frame: Frame) -> List<Text> {
-  lines(frame).split_where(line => line.starts_with("─"))[1][1..].filter(line => line != "")
-}
+import ./driving { Driver, down, drive_example, lines, listed, selection }
 
 fn last_word(line: Str) -> Text { line.cut_last(' ').1 else panic("{line} is one word") }
 

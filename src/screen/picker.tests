@@ -1,7 +1,6 @@
 // These tests type into the picker, with no terminal, and read its screen.
 import translation
-import extra/tui { Frame }
-import ./driving { Driver, down, end, escape, left, lines, right, selection }
+import ./driving { Driver, down, end, escape, left, lines, listed, right, selection }
 
 const sample = """
   region 0xffffffffc0100000 32K  e1000e driver
@@ -66,17 +65,26 @@ const driver_rows: List<Text> = [
   "ffffffffc0107000 4K 0c100000-0c100fff not backed hole",
 ]
 
-// Returns the rows of the open region's table.
-fn rows(frame: Frame) -> List<Text> { lines(frame)[5..].filter(line => line.starts_with("ffff")) }
-
 test "Enter opens the selected region, with its runs and holes" {
   var driver = drive()
   frame = driver.press("drv\r")
   expect lines(frame)[0].contains("e1000e driver")
   expect lines(frame)[1..3]
     == ["ffffffffc0100000-ffffffffc0107fff 32K", "4 runs, 2 holes, 6 of 8 pages mapped"]
-  expect rows(frame) == driver_rows
+  expect listed(frame) == driver_rows
   expect selection(driver.press(down)) == driver_rows[1]
+}
+
+test "each list has its heading, just under the first separator" {
+  (keys, at, heading) = each(
+    ("", 3, "Region Guest virtual Size"),
+    ("gva:10", 3, "Region Guest virtual Perm"),
+    ("\r", 4, "Guest virtual Size Guest physical Host physical Perm"),
+    ("drv\rw", 5, "Guest virtual Size Guest physical Host physical Perm"),
+  )
+  var driver = drive()
+  shown = lines(driver.press(keys))
+  expect shown[at - 1].starts_with("─") and shown[at] == heading
 }
 
 test "Enter opens nothing if nothing matches" {
@@ -110,7 +118,7 @@ test "a region names its neighbors by address, and jumps to them" {
   var driver = drive()
   (back, forward) = each((left, right), ("p", "n"))
   expect lines(driver.press("ring\r")).has("← nginx heap: connection pool e1000e driver →")
-  expect rows(driver.press(forward)) == driver_rows
+  expect listed(driver.press(forward)) == driver_rows
   expect lines(driver.press(back.repeat(2)))[0].contains("connection pool")
 }
 
@@ -136,26 +144,26 @@ test "a jump starts at the top of the new region" {
 test "a letter demands its permission, then its absence, and then neither" {
   var driver = drive()
   frame = driver.press("drv\rw")
-  expect rows(frame) == [driver_rows[2]] and lines(frame).has("Showing 1 of 4 runs: writable")
-  expect rows(driver.press("w")) == [driver_rows[0], driver_rows[1], driver_rows[3]]
-  expect rows(driver.press("w")) == driver_rows
+  expect listed(frame) == [driver_rows[2]] and lines(frame).has("Showing 1 of 4 runs: writable")
+  expect listed(driver.press("w")) == [driver_rows[0], driver_rows[1], driver_rows[3]]
+  expect listed(driver.press("w")) == driver_rows
 }
 
 test "demands combine, and a shows everything again" {
   var driver = drive()
   frame = driver.press("drv\rrwwxx")
-  expect rows(frame) == [driver_rows[1], driver_rows[3]]
+  expect listed(frame) == [driver_rows[1], driver_rows[3]]
   expect lines(frame).has("Showing 2 of 4 runs: readable, not writable, not executable")
-  expect rows(driver.press("a")) == driver_rows
+  expect listed(driver.press("a")) == driver_rows
 }
 
 test "the filter lasts through a jump, but not through a new search" {
   var driver = drive()
   expect lines(driver.press("drv\rwx")).has("No run has these permissions.")
-  expect rows(driver.press(left))
+  expect listed(driver.press(left))
     == ["ffffc90000200000 8K 04a00000-04a01fff 144a00000-144a01fff rwx"]
   _ = driver.press(escape)
-  expect rows(driver.press("\r")) == driver_rows
+  expect listed(driver.press("\r")) == driver_rows
 }
 
 test "the selection stays as near as the filter allows" {
