@@ -1,22 +1,32 @@
 // These tests search drawn names, and read the screen.
 import unicode
 import snapshot/samples { snapshot_of }
-import ./driving { Driver, down, escape, lines, listed, selection }
+import ./driving { Driver, down, drive_example, escape, lines, listed, selection }
 import ./query
 
-// With so few letters, a query often matches some names and not others.
+// With so few letters, a query often matches some names and not others, and names often differ only
+// in their order, their capitals or an accent.
 table Letter | spelled: Str {
   a          | "a"
   b          | "b"
-  c          | "c"
   capital_a  | "A"
+  e          | "e"
+  accented   | "é"
+  capital_e  | "É"
 }
 
 type Word = List<Letter> where 1 <= it.size <= 4
+type Phrase = List<Letter> where 1 <= it.size <= 3
 type Names = List<Word> where 1 <= it.size <= 30
 type Fragments = List<Word> where it.size <= 2
 
-fn spell(word: Word) -> Text { word.map(letter => "{letter.spelled}").join("") }
+fn spell(letters: [Letter], between: Str = "") -> Text {
+  letters.map(letter => "{letter.spelled}").join(between)
+}
+
+fn without_capitals(name: Str) -> Text { name.replace("A", "a").replace("É", "é") }
+
+fn without_accents(name: Str) -> Text { name.replace("é", "e").replace("É", "E") }
 
 fn has_in_order(name: Str, fragment: Str) -> Bool {
   var found = 0
@@ -28,8 +38,8 @@ fn has_in_order(name: Str, fragment: Str) -> Bool {
 }
 
 fn is_match(name: Str, query: Str) -> Bool {
-  searched = if query.has('A') { "{name}" } else { name.lower_ascii() }
-  query.words().all(fragment => has_in_order(searched, fragment))
+  searched = if query == without_capitals(query) { without_capitals(name) } else { "{name}" }
+  query.words().all(fragment => has_in_order(without_accents(searched), without_accents(fragment)))
 }
 
 test "a search lists each matching region once, and Enter opens the selected one" (
@@ -97,28 +107,12 @@ test "equal names come first, then those that differ only in capitals, and then 
     == pages.map(page => "{names[page - 1]} {(page * 4096).hex(16)} 4K")
 }
 
-// Names of a few of these often differ only in their order, their capitals or an accent.
-table Part  | spelled: Str {
-  a         | "a"
-  b         | "b"
-  capital_a | "A"
-  e         | "e"
-  accented  | "é"
-  capital_e | "É"
-}
-
-type Phrase = List<Part> where 1 <= it.size <= 3
-
-fn spell_phrase(phrase: Phrase) -> Text { phrase.map(part => "{part.spelled}").join(" ") }
-
-fn without_capitals(name: Str) -> Text { name.replace("A", "a").replace("É", "é") }
-
 test "a name lists its own regions, those with other capitals, and the rest, each in fuzzy order" (
   drawn: [Phrase; 20],
   chosen: u8,
   has_spaces: Bool,
 ) {
-  names = drawn.map(phrase => spell_phrase(phrase))
+  names = drawn.map(phrase => spell(phrase, between: " "))
   name = names[Int(chosen) % names.size]
   typed = if has_spaces { "  {name} " } else { name }
   var own = List<Text>(), alike = List<Text>(), rest = List<Text>()
@@ -159,4 +153,11 @@ test "any whole name chooses a region with that name" (words: [ShortText; 3], re
     choice = finder.choice(parsed.regions) else panic("{region.name} finds nothing")
     expect parsed.regions[choice.region_index].name == region.name
   }
+}
+
+test "the prefixes are named just when the search is empty or no name matches" {
+  (typed, is_named) =
+    each(("", true), ("zzz", true), ("gva", true), ("e1", false), ("gva:1", false))
+  var driver = drive_example(each(44, 80), each(6, 7, 24))
+  expect lines(driver.press(typed))[2].contains("gva:, gpa: or hpa: and an address") == is_named
 }

@@ -352,10 +352,3 @@ test "each hit agrees with the row that Enter selects, in the region that its na
     frame = driver.press(down)
   }
 }
-
-test "the prefixes are named just when the search is empty or no name matches" {
-  (typed, is_named) =
-    each(("", true), ("zzz", true), ("gva", true), ("e1", false), ("gva:1", false))
-  var driver = drive_example(each(44, 80), each(6, 7, 24))
-  expect lines(driver.press(typed))[2].contains("gva:, gpa: or hpa: and an address") == is_named
-}
