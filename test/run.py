@@ -113,6 +113,12 @@ def one_run(pages, host_base):
     return f"{head}{''.join(host)}end\n".encode()
 
 
+def overwrite_a_megabyte(file, count, contents):
+    """Each count copies the next megabyte of `contents` to the same place in the file."""
+    at = count % (len(contents) >> 20) << 20
+    os.pwrite(file.fileno(), contents[at:at + (1 << 20)], at)
+
+
 def expect_refusal_of_changing(contents, change):
     """Calls `change` with the open file and a count, again and again until the program ends."""
     Path("changing.snap").write_bytes(contents)
@@ -127,59 +133,74 @@ def expect_refusal_of_changing(contents, change):
     assert program.returncode == 1 and "changed while it was being read" in message, message
 
 
-play(EXAMPLE, [
-    ("", "virtio_balloon driver"),
-    ("e1drv\r", "ffffffffc0105000    4K  06200000-06200fff  2c9600000-2c9600fff  r!-"),
-    ("w", "Showing 1 of 4 runs: writable"),
-    ("n", "ffffffffc0202000    8K  06402000-06403fff  2c9802000-2c9803fff  rw-"),
-])
-
-os.mkfifo("pipe.snap")
-play("pipe.snap", [("", "ffffffffc0100000-ffffffffc0107fff")], type_and_then_fill_pipe)
-
-write_slow("slow.snap")
-play("slow.snap", [
-    ("", "2/2"),
-    *[(key, "") for key in "\r\x1bir"],
-    ("q", "1/2"),
-    ("\r", "0000020000000000-0000020000000fff"),
-], pause=0.2)
-
-write_large("large.snap", pages=1 << 20, regions=100_000)
-play("large.snap", [
-    ("", "100001/100001"),
-    ("hpa:ce622123", "Guest virtual   ffff8880fffff123"),
-    ("\x15whole\r", "1,048,576 runs, 0 holes, 1,048,576 of 1,048,576 pages mapped"),
-    ("w", "Showing 524,288 of 1,048,576 runs: writable"),
-    ("\x1b[Fn", "ffff888000000000-ffff888000000fff"),
-])
-
-write_zero_page("zero.snap", pages=200_000)
-_, lookup, moves, _ = play("zero.snap", [
-    ("", "200000/200000"),
-    ("hpa:7123", "200,000 hits"),
-    ("\x1b[B" * 100, "Guest virtual   00007f00000c8123"),
-    ("\r", "00007f00000c8000    4K  30cdc000-30cdcfff  00007000-00007fff  r!-"),
-])
-assert lookup < 2, f"the lookup took {lookup:.1f} s"
-assert moves < 2, f"a hundred moves took {moves:.1f} s"
-
-write_alternating("alternating.snap", pages=2_000_000)
-_, _, moves = play("alternating.snap", [
-    ("", "1/1"),
-    ("\r", "! on 1,000,000 pages, first at 0000000000001000"),
-    ("\x1b[A" * 200 + "\x1b[B", "! guest allows, host refuses"),
-])
-assert moves < 2, f"two hundred keys on a long run took {moves:.1f} s"
-
-first, second = one_run(2_000_000, 1 << 40), one_run(2_000_000, 2 << 40)
-assert len(first) == len(second)
+def check_example():
+    play(EXAMPLE, [
+        ("", "virtio_balloon driver"),
+        ("e1drv\r", "ffffffffc0105000    4K  06200000-06200fff  2c9600000-2c9600fff  r!-"),
+        ("w", "Showing 1 of 4 runs: writable"),
+        ("n", "ffffffffc0202000    8K  06402000-06403fff  2c9802000-2c9803fff  rw-"),
+    ])
 
 
-def overwrite_a_megabyte(file, count):
-    at = count % (len(second) >> 20) << 20
-    os.pwrite(file.fileno(), second[at:at + (1 << 20)], at)
+def check_keys_typed_during_the_loading():
+    os.mkfifo("pipe.snap")
+    play("pipe.snap", [("", "ffffffffc0100000-ffffffffc0107fff")], type_and_then_fill_pipe)
 
 
-expect_refusal_of_changing(first, overwrite_a_megabyte)
-expect_refusal_of_changing(first, lambda file, count: file.truncate(len(first) - 1 - count))
+def check_escape_typed_while_a_region_opens():
+    write_slow("slow.snap")
+    play("slow.snap", [
+        ("", "2/2"),
+        *[(key, "") for key in "\r\x1bir"],
+        ("q", "1/2"),
+        ("\r", "0000020000000000-0000020000000fff"),
+    ], pause=0.2)
+
+
+def check_region_of_a_million_runs():
+    write_large("large.snap", pages=1 << 20, regions=100_000)
+    play("large.snap", [
+        ("", "100001/100001"),
+        ("hpa:ce622123", "Guest virtual   ffff8880fffff123"),
+        ("\x15whole\r", "1,048,576 runs, 0 holes, 1,048,576 of 1,048,576 pages mapped"),
+        ("w", "Showing 524,288 of 1,048,576 runs: writable"),
+        ("\x1b[Fn", "ffff888000000000-ffff888000000fff"),
+    ])
+
+
+def check_speed_among_many_hits():
+    write_zero_page("zero.snap", pages=200_000)
+    _, lookup, moves, _ = play("zero.snap", [
+        ("", "200000/200000"),
+        ("hpa:7123", "200,000 hits"),
+        ("\x1b[B" * 100, "Guest virtual   00007f00000c8123"),
+        ("\r", "00007f00000c8000    4K  30cdc000-30cdcfff  00007000-00007fff  r!-"),
+    ])
+    assert lookup < 2, f"the lookup took {lookup:.1f} s"
+    assert moves < 2, f"a hundred moves took {moves:.1f} s"
+
+
+def check_speed_on_a_partly_marked_run():
+    write_alternating("alternating.snap", pages=2_000_000)
+    _, _, moves = play("alternating.snap", [
+        ("", "1/1"),
+        ("\r", "! on 1,000,000 pages, first at 0000000000001000"),
+        ("\x1b[A" * 200 + "\x1b[B", "! guest allows, host refuses"),
+    ])
+    assert moves < 2, f"two hundred keys on a long run took {moves:.1f} s"
+
+
+def check_file_that_is_overwritten_or_truncated():
+    first, second = one_run(2_000_000, 1 << 40), one_run(2_000_000, 2 << 40)
+    assert len(first) == len(second)
+    expect_refusal_of_changing(first, lambda file, count: overwrite_a_megabyte(file, count, second))
+    expect_refusal_of_changing(first, lambda file, count: file.truncate(len(first) - 1 - count))
+
+
+check_example()
+check_keys_typed_during_the_loading()
+check_escape_typed_while_a_region_opens()
+check_region_of_a_million_runs()
+check_speed_among_many_hits()
+check_speed_on_a_partly_marked_run()
+check_file_that_is_overwritten_or_truncated()
