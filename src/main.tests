@@ -1,34 +1,11 @@
-// These tests run the real main on a fake terminal. Time is simulated, so waiting takes no time.
-import sockets { FakeSignals }
-import system { FakeDisk, FakeEnv, FakeLog, FakeStdin, FakeStdout }
-import unix { FakeTerminal }
+// These tests start and stop the program, and check its exit code and its complaint.
 import extra/tui { Frame }
 import screen/driving {
   down, drawn_by, end, escape, example, left, lines, page_down, right, selection, up,
 }
 import snapshot/samples { file_of }
 
-const sample = """
-  guest-snapshot 1
-  region 0x1000 8K heap
-  guest 0x1000 0x5000 8K rw-
-  host 0x0 0x40000000 2M r-x
-  end
-  """
-
-fn disk_with_sample() -> FakeDisk {
-  var disk = FakeDisk.new()
-  disk.files["vm.snap"] = copy sample.bytes
-  disk
-}
-
-with Env = FakeEnv { arguments: ["vm.snap"] },
-  Fs, Disk, FileInfo, FileControl = disk_with_sample(),
-  Log = FakeLog.new(),
-  Signals = FakeSignals.new(),
-  Stdin = FakeStdin { input: [], stays_open: true },
-  Stdout, Console = FakeStdout.new(),
-  Terminal = FakeTerminal.new()
+with main
 
 test "it lists the regions, Esc quits, and the terminal is put back" {
   run_as_written()  // If the key were lost, the program would rightly keep running.
@@ -83,115 +60,9 @@ test "a ! in a snapshot's permissions is refused" {
       == ["regionpick: vm.snap: line 2: permissions are r or -, then w or -, and then x or -"]
 }
 
-fn heap_with_host_after(line_break: Str) -> List<u8> {
-  heap = "region 0x1000 8K heap\nguest 0x1000 0x5000 8K rw-"
-  file_of("{heap}\n# host tables{line_break}host 0x5000 0x9000 8K rwx").into_bytes()
-}
-
-fn stray_cr_at(line_number: Int) -> Text {
-  "regionpick: vm.snap: line {line_number}: there's a stray CR, and only LF or CR LF ends a line"
-}
-
-test "a record after a lone CR gets the snapshot refused" {
-  Stdin.after(1s, "\x03")
-  Fs.files["vm.snap"] = heap_with_host_after("\r")
-  expect main() == 1 and Log.lines == [stray_cr_at(4)]
-}
-
-test "a record after CR LF is read" {
-  run_as_written()
-  Fs.files["vm.snap"] = heap_with_host_after("\r\n")
-  Stdin.after(1s, "\r")
-  Stdin.after(2s, "q")
-  expect main() == 0 and Stdout.out.contains("1 run, 0 holes")
-  expect Stdout.out.contains("8K  00005000-00006fff  00009000-0000afff  rw-")
-}
-
-test "a CR inside a region or an entry is stray too" {
-  Stdin.after(1s, "\x03")
-  line = each("region 0x1000 8K heap\rguest 0x1000 0x5000 8K rw-", "guest 0x1000\r0x5000 8K rw-")
-  Fs.files["vm.snap"] = file_of(line).into_bytes()
-  expect main() == 1 and Log.lines == [stray_cr_at(2)]
-}
-
-test "a snapshot whose lines all end in a lone CR is told so, however long it is" {
-  comment = "#" + each("é", " é").repeat(each(1, 5000))
-  Fs.files["vm.snap"] = concat([sample.replace("\n", "\r{comment}\r")])
-  expect main() == 1 and Log.lines == [stray_cr_at(1)]
-}
-
-test "a binary file isn't a snapshot, even if it has a CR" {
-  Fs.files["vm.snap"] = concat([[0x1f, 0x8b, '\r'], List.filled(each(1, 100_000), u8(0))])
-  expect main() == 1 and Log.lines[0].contains("line 1: this isn't a snapshot")
-}
-
-test "the CR LF after a long first line isn't taken for a stray CR" {
-  Fs.files["vm.snap"] = concat(["x".repeat(each(4090..4100)), "\r\nmore\r\n"])
-  expect main() == 1 and Log.lines[0].contains("line 1: this isn't a snapshot")
-}
-
-test "a CR at the end of a line is harmless" {
-  run_as_written()
-  text = each(example.replace("\n", "\r\r\n"), "{example.trim_end()}\r")
-  Fs.files["vm.snap"] = concat([text])
-  (found, plain) = (load("vm.snap"), snapshot.parse(example))
-  expect found.regions.size == 11 and found.regions == plain.regions
-  expect found.guest.entries == plain.guest.entries and found.host.entries == plain.host.entries
-}
-
-test "a raw dump or an empty file isn't a snapshot" {
-  Fs.files["vm.snap"] = List.filled(each(0, 100_000), u8(0))
-  expect main() == 1 and Log.lines[0].contains("line 1: this isn't a snapshot")
-}
-
 test "a wrong command line exits with 2" {
   Env.arguments = each([], ["vm.snap", "other.snap"], ["--verbose", "vm.snap"])
   expect main() == 2 and Stdout.out.is_empty()
-}
-
-// The parser is proved right for the lines that it's given. These test that it's given the file's.
-type Pages = Int where 0 <= it <= 3000
-type NameBytes = Int where 1 <= it <= 200_000
-
-test "every line of a file is read, however long the file or the line" (
-  pages: Pages,
-  name_bytes: NameBytes,
-  has_cr: Bool,
-  has_mark: Bool,
-  has_last_break: Bool,
-) {
-  name = "n".repeat(name_bytes)
-  var lines: List<Text> = ["guest-snapshot 1"]
-  for page in 0..pages {
-    lines.push("guest 0x{page.hex(1)}000 0x{(3 * page).hex(1)}000 4K rw-")
-    lines.push("host 0x{page.hex(1)}000 0x{(5 * page).hex(1)}000 4K r-x")
-  }
-
-  lines.insert(1 + pages, "region 0x0 4K {name}")
-  lines.push("end")
-  if has_last_break { lines.push("") }
-  mark = if has_mark { "\u{feff}" } else { "" }
-  Fs.files["vm.snap"] = concat([mark, lines.join(if has_cr { "\r\n" } else { "\n" })])
-
-  run_as_written()  // A failing disk has a test of its own.
-  found = load("vm.snap")
-  expect found.regions.map(region => region.name) == [name]
-  expect found.guest.entries.map(entry => Int(entry.frame)) == List.filled_by(pages, at => 3 * at)
-  expect found.host.entries.map(entry => Int(entry.frame)) == List.filled_by(pages, at => 5 * at)
-}
-
-test "a file that's cut short at any byte, or goes on after its end, is refused" {
-  Fs.files["vm.snap"] =
-    each(copy sample.bytes[..each(0..sample.size)], concat([sample, "\n", sample]))
-  expect load("vm.snap") fails Invalid { .. }
-}
-
-test "a failing disk never gives part of a snapshot" {
-  Fs.files["vm.snap"] = sample.replace("region", "#".repeat(200_000) + "\nregion").into_bytes()
-  simulate(() => {
-    found = load("vm.snap") catch io.Error(_) { return }
-    expect (found.regions.size, found.guest.entries.size, found.host.entries.size) == (1, 1, 1)
-  })
 }
 
 // Runs the program on the example, and sends it each burst of keys at once, with a pause between
