@@ -6,8 +6,8 @@ import io
 import screen_io { ScreenIo }
 import terminal
 import extra/term_ui as ui
-import screen/keyboard { Keyboard }
 import screen/picker { Picker }
+import screen/typing_ahead
 import snapshot/problem { Invalid }
 import ./loading { FileChanged }
 
@@ -19,18 +19,9 @@ Options is cli.Cli { file as "SNAPSHOT" }
 // How long the program has to finish after a signal such as SIGTERM.
 const time_to_stop = 5s
 
-// Keys that are typed while the picker is busy arrive together, so an Esc among them would be taken
-// for Alt.
-const ui_options = ui.Options { uses_alt: false }
-
-// The picker has no work to lose, so it doesn't pay for a copy of its state at each key.
 fn run_on_screen(edit picker: Picker) -> ui.Ending {
   (ending, received) = terminal.full_screen(time_to_stop, screen => with ScreenIo = screen.io() {
-    with ScreenIo = Keyboard {} {
-      ui.run_without_undo(ui_options, (edit provider) => with ui.View = edit provider {
-        picker.show()
-      })
-    }
+    typing_ahead.run((edit provider) => with ui.View = edit provider { picker.show() })
   })
 
   // If a signal stopped the program, it exits by that signal once main has returned.

@@ -4,6 +4,7 @@ import extra/term_ui as ui
 import extra/tui { Frame }
 import snapshot/samples { snapshot_of }
 import ./picker { Picker }
+import ./typing_ahead
 
 pub const up = "\x1b[A"
 pub const down = "\x1b[B"
@@ -31,8 +32,11 @@ pub fn drive_example(columns: Int = 80, height: Int = 24) -> Driver {
   Driver.of(snapshot.parse(example), columns, height)
 }
 
+// The keys arrive together, and are read as `typing_ahead.run` would read them. An Esc at their end
+// takes effect at once, so it never waits for the next call's keys.
 pub fn Driver.press(edit self, keys: Str) -> Frame {
-  @session.send_keys(keys, uses_alt: false)
+  kept = typing_ahead.with_escapes_kept(keys, follows_escape: false)
+  @session.send_keys(kept.utf8_lossy(), uses_alt: typing_ahead.ui_options.uses_alt)
   @session.render((edit provider) => with ui.View = edit provider { @picker.show() })
 }
 

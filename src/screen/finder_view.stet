@@ -11,6 +11,7 @@ import ./key_help
 import ./name_text
 import ./notation
 import ./room
+import ./typing_ahead
 
 const address_hint = "or gva:, gpa: or hpa: and an address"
 const matched_style = Style { color: :yellow, bold: true }
@@ -64,8 +65,7 @@ fn query_line(snapshot: Snapshot, edit finder: Finder) -> Bool {
     ui.label(count, style: ui.theme().muted)
   })
 
-  // The terminal is in line mode while the snapshot loads, and sends Enter as LF, which is Ctrl-J.
-  ui.is_pressed(:char('j'), mods: :ctrl) or is_entered
+  typing_ahead.is_early_enter() or is_entered
 }
 
 fn needs_hint(finder: Finder) -> Bool {

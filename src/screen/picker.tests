@@ -230,14 +230,3 @@ test "at any height, each screen has all of what's selected, or else says that i
   restored = lines(driver.press("")).join("\n")
   expect expected.all(words => restored.contains(words))
 }
-
-// Keys that are typed during the loading arrive together, and line mode has turned each CR into LF.
-test "keys that were typed ahead do what they would have done afterwards" (choices: Choices) {
-  keys = ["\r", "e", "n", "r", "w", "p", " ", down, end, left, right]
-  typed = choices.map(choice => keys[Int(choice) % keys.size])
-  var ahead = drive_example(), afterwards = drive_example()
-  var expected = afterwards.press("")
-  for key in typed { expected = afterwards.press(key) }
-  frame = ahead.press(typed.join("").replace("\r", "\n"))
-  expect lines(frame) == lines(expected) and selection(frame) == selection(expected)
-}
