@@ -1,7 +1,7 @@
 // These tests load files with a CR in each place, and read the program's complaint.
-import snapshot
 import screen/driving { example }
 import snapshot/samples { file_of }
+import snapshot/whole_text
 import ./loading { load }
 import ./main { sample }
 
@@ -58,7 +58,7 @@ test "a CR at the end of a line is harmless" {
   run_as_written()
   text = each(example.replace("\n", "\r\r\n"), "{example.trim_end()}\r")
   Fs.files["vm.snap"] = concat([text])
-  (found, plain) = (load("vm.snap"), snapshot.parse(example))
+  (found, plain) = (load("vm.snap"), whole_text.parse(example))
   expect found.regions.size == 11 and found.regions == plain.regions
   expect found.guest.entries == plain.guest.entries and found.host.entries == plain.host.entries
 }

@@ -3,6 +3,7 @@ import snapshot { Snapshot }
 import extra/term_ui as ui
 import extra/tui { Frame }
 import snapshot/samples { snapshot_of }
+import snapshot/whole_text
 import ./picker { Picker }
 import ./typing_ahead
 
@@ -29,7 +30,7 @@ pub fn Driver.new(records: Str, columns: Int, height: Int) -> Driver {
 }
 
 pub fn drive_example(columns: Int = 80, height: Int = 24) -> Driver {
-  Driver.of(snapshot.parse(example), columns, height)
+  Driver.of(whole_text.parse(example), columns, height)
 }
 
 // The keys arrive together, and are read as `typing_ahead.run` would read them. An Esc at their end

@@ -1,4 +1,5 @@
-// Reads the snapshot format, which README.md describes.
+// A snapshot, and the parser that src/loading.stet gives a file's lines to. README.md describes the
+// format.
 pub module
 
 import ./fields
@@ -85,21 +86,6 @@ pub fn Parser.finish(take self) -> Snapshot fails Invalid {
   var regions = take @regions
   regions.sort_by(region => (region.first, ~region.last))
   Snapshot { regions, guest: build_table(@guest), host: build_table(@host) }
-}
-
-pub fn parse(text: Str) -> Snapshot fails Invalid {
-  claim succeeds == format.is_snapshot(text.lines())
-  claim if succeeds { is_given_by(result, text.lines()) }
-
-  var parser = Parser.new()
-  lines = text.lines()
-  for at, line in lines {
-    invariant parser.accepted == lines[..at]
-
-    parser.add_line(line)
-  }
-
-  parser.finish()
 }
 
 fn Parser.read_line(edit self, line: [u8]) {

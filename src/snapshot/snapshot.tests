@@ -1,5 +1,6 @@
 import ./permissions { Permissions }
 import ./samples { snapshot_of }
+import ./whole_text { parse }
 
 fn summary(entry: Entry) -> Text {
   "{entry.first.hex(1)}..{entry.end.hex(1)} to {entry.frame.hex(1)} {entry.permissions.letters()}"
