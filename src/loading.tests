@@ -1,4 +1,6 @@
 // The parser is proved right for the lines that it's given. These test that it's given the file's.
+import screen/driving { drawn_by, listed }
+import snapshot/samples { file_of }
 import ./main { sample }
 
 with main
@@ -6,6 +8,29 @@ with main
 test "a raw dump or an empty file isn't a snapshot" {
   Fs.files["vm.snap"] = List.filled(each(0, 100_000), u8(0))
   expect main.main() == 1 and Log.lines[0].contains("line 1: this isn't a snapshot")
+}
+
+fn one_page_with(guest_line: Str) -> List<u8> {
+  file_of("region 0x1000 4K a\n{guest_line}\nhost 0x5000 0x9000 4K rwx").into_bytes()
+}
+
+test "a form feed straight after a record's first word is refused" {
+  Fs.files["vm.snap"] = one_page_with("guest\x0c0x1000 0x5000 4K rw-")
+  expect main.main() == 1
+    and Log.lines == ["regionpick: vm.snap: line 3: expected `region`, `guest`, `host` or `end`"]
+}
+
+test "a form feed may part an entry's later fields, and a comment needn't be UTF-8" {
+  run_as_written()
+  Fs.files["vm.snap"] = each(
+    one_page_with("guest 0x1000\x0c0x5000 4K rw-"),
+    one_page_with("guest 0x1000 0x5000 4K rw-\n# caf?").replace("?", [0xe9]),
+  )
+  Stdin.after(1s, "a\r")
+  Stdin.after(2s, "q")
+  expect main.main() == 0
+  expect listed(drawn_by(Stdout.out))
+    == ["0000000000001000 4K 00005000-00005fff 00009000-00009fff rw-"]
 }
 
 type Pages = Int where 0 <= it <= 3000

@@ -33,6 +33,13 @@ test "it says so if the file is missing" {
   expect main() == 1 and Log.lines == [`regionpick: "vm.snap": no such file or folder`]
 }
 
+test "it says so if it's given a folder, and draws nothing" {
+  Fs.files.clear()
+  Fs.files["vm.snap/inside"] = []
+  expect main() == 1 and Stdout.out.is_empty()
+  expect Log.lines == [`regionpick: "vm.snap": it's a folder`]
+}
+
 test "it says which line of a snapshot is wrong, and draws nothing" {
   Fs.files["vm.snap"] = file_of("region 0x0 4K").into_bytes()
   expect main() == 1 and Stdout.out.is_empty()

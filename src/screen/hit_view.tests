@@ -75,6 +75,14 @@ test "a snapshot with no regions can still be looked into" {
   expect listed(driver.press("hpa:9001")) == ["no region 0000000000000001 r!-"]
 }
 
+test "a name that looks like an address is found with a space in front" {
+  var driver = Driver("region 0x1000 4K gva:10\nregion 0x0 4K low", 80, 24)
+  frame = driver.press("gva:10")
+  expect listed(frame) == ["low 0000000000000010 hole"] and details(frame)[0] == "Offset 0x10"
+  expect lines(driver.press("{escape} gva:10"))[1] == "> gva:10 1/2"
+  expect lines(driver.press("\r"))[1] == "0000000000001000-0000000000001fff 4K"
+}
+
 test "a changed search selects the first hit, and Esc goes back to the names" {
   var driver = drive_example()
   expect selection(driver.press("gpa:6200a10{down}")) == driver_hit

@@ -86,6 +86,27 @@ test "a filter shows and counts just the runs that were asked for, under the sam
   }
 }
 
+test "a region with only holes lists them, and a filter then has no runs to show" {
+  records = """
+    region 0x0 16K a
+    guest 0x0 0x5000 4K rw-
+    guest 0x1000 0x6000 4K r-x
+    guest 0x2000 0x9000 4K rw-
+    """
+  var driver = Driver(records, 80, 24)
+  frame = driver.press("\r")
+  expect lines(frame)[2] == "0 runs, 3 holes, 0 of 4 pages mapped"
+  expect listed(frame) == [
+    "0000000000000000 8K 00005000-00006fff not backed hole",
+    "0000000000002000 4K 00009000-00009fff not backed hole",
+    "0000000000003000 4K not mapped - hole",
+  ]
+
+  filtered = driver.press("r")
+  expect lines(filtered)[3] == "Showing 0 of 0 runs: readable"
+  expect listed(filtered) == ["No run has these permissions."]
+}
+
 table Step  | key: Str {
   reading   | "r"
   writing   | "w"
@@ -214,6 +235,16 @@ test "a list with four lines begins with a row's first line, and leaves the spar
     == ["ffffffffc0103000 4K r--", "guest 06003000-06003fff", "host 2c9403000-2c9403fff", ""]
   expect list_area(driver.press(end))
     == ["ffffffffc0107000 4K hole", "guest 0c100000-0c100fff", "host not backed", ""]
+}
+
+test "Page Down goes by the whole rows of a list that has a spare line" {
+  var driver = drive_example(50, 18)
+  frame = driver.press("kernel direct\r")
+  expect listed(frame).size == 9 and list_area(frame)[9..] == [""]
+  expect selection(driver.press(page_down)).starts_with("ffff888002000000 ")
+  paged = driver.press(page_down)
+  expect selection(paged).starts_with("ffff888006200000 ")
+  expect listed(paged)[0].starts_with("ffff888002000000 ")
 }
 
 type Height = Int where 9 <= it <= 30

@@ -108,6 +108,21 @@ test "a run that has its mark from one page says which, and one that's all marke
   expect hint_on(driver.press("n")) == explanation
 }
 
+test "a filter that hides the run takes its count away, and the next one brings it back" {
+  records = """
+    region 0x0 12K a
+    guest 0x0 0x0 4K r--
+    guest 0x1000 0x1000 8K rw-
+    host 0x0 0x0 12K r--
+    """
+  count = "! on 2 pages, first at 0000000000001000"
+  var driver = Driver(records, 80, 24)
+  expect hint_on(driver.press("gva:10\r")) == count
+  frame = driver.press("w")
+  expect listed(frame) == ["No run has these permissions."] and hint_on(frame) == explanation
+  expect hint_on(driver.press("w")) == count
+}
+
 test "a hole, or a run whose pages are alike, keeps the explanation" {
   var driver = drive_example()
   expect hint_on(driver.press("e1drv\r{down.repeat(each(0..6))}")) == explanation
@@ -182,4 +197,21 @@ test "from 44 columns up, the count and the address are whole, however many page
   shown = hint_on(driver.press("\r"))
   expect shown.ends_with(" 0000000000001000") and shown.replace(",", "").contains("{pages} ")
   if columns >= counted.size + 22 { expect shown == "{counted} 0000000000001000" }
+}
+
+test "a large count's words are shortened only as far as the line needs" {
+  (size, columns, expected) = each(
+    ("1G", 50, "! on 262,144 pages, first at 0000000000001000"),
+    ("1G", 49, "! on 262,144, first 0000000000001000"),
+    ("1G", 44, "! on 262,144, first 0000000000001000"),
+    ("512G", 44, "! x134217728 at 0000000000001000"),
+  )
+  records = """
+    region 0x0 1T a
+    guest 0x0 0x0 4K r--
+    guest 0x1000 0x1000 {size} rw-
+    host 0x0 0x0 1T r--
+    """
+  var driver = Driver(records, columns, 24)
+  expect hint_on(driver.press("a\r")) == expected
 }
