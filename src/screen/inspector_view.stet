@@ -1,32 +1,22 @@
 // The second screen: the open region's runs and holes.
 import snapshot { Snapshot }
 import extra/term_ui as ui
-import extra/tui { Style }
 import snapshot/permissions { Access }
 import snapshot/region { Region }
 import translation/filter { Filter }
-import translation/span { Backing }
 import ./hint
 import ./inspector { Direction, Inspector, Totals, is_true_to }
 import ./key_help
 import ./mark_text
 import ./name_text
 import ./notation
-import ./room
-import ./span_table { Layout, stacked_lines }
+import ./span_list { Form }
 
-const scrollbar_columns = 1
-const border_columns = 2
+// The panel's border takes this many columns, and as many lines.
+const border = 2
 
-// The panel's lines that are always there: two each of border, summary and separator, and the
-// neighbors.
-const fixed_lines = 7
-
-table row_style(backing: Backing) -> Style {
-  :run(_, _, _) => Style {}
-  :host_hole(_) => Style { color: :yellow }
-  :guest_hole   => Style { dim: true }
-}
+// What the panel draws. Each part takes one line, but the list has all that the others leave.
+type Part = name(Text) | range | totals | filter | separator | list | marks | neighbors
 
 table adjective(access: Access) -> Str {
   :reading   => "readable"
@@ -59,39 +49,46 @@ fn region_panel(snapshot: Snapshot, edit inspector: Inspector, columns: Size, li
   claim if is_true_to(old inspector, snapshot) { is_true_to(inspector, snapshot) }
 
   region = snapshot.regions[inspector.region_index]
-  inside = columns - border_columns
+  inside = columns - border
+  form = Form.fitting(inspector.layout, inside)
 
   // The title has a space on each side.
   title = name_text.fitted(region.name, inside - 2, indent: 1)
+  full_name = if title == region.name { [] } else { name_text.wrapped(region.name, inside) }
+  parts = parts_for(full_name, inspector.filter, form, lines - border)
   ui.panel(title, height: :fill, () => {
-    if title != region.name { full_name(region.name, inspector, inside, lines) }
-    summary(region, inspector.totals)
-    if not inspector.filter.is_clear() { filter_line(inspector) }
-    ui.separator()
-
-    // The component gives each region a scroll position of its own.
-    ui.component(
-      "{inspector.region_index}",
-      () => ui.with_size((width, height) => span_list(edit inspector, width, height)),
-    )
-    hint.show(mark_text.words(inspector.marked_pages(snapshot), inside - hint.frame_columns))
-    ui.row(gap: 2, () => {
-      ui.with_size(height: :fixed(1), (width, _) => neighbor(snapshot, inspector, :previous, width))
-      ui.with_size(height: :fixed(1), (width, _) => neighbor(snapshot, inspector, :next, width))
-    })
+    for part in parts {
+      match part {
+        :name(line) => ui.label(line)
+        :range => range_line(region)
+        :totals => totals_line(inspector.totals)
+        :filter => filter_line(inspector)
+        :separator => ui.separator()
+        :list => span_list.show(edit inspector, form)
+        :marks =>
+          hint.show(mark_text.words(inspector.marked_pages(snapshot), inside - hint.frame_columns))
+        :neighbors => neighbors_line(snapshot, inspector)
+      }
+    }
   })
 }
 
-// The name's lines give way to the rows, all together.
-fn full_name(name: Str, inspector: Inspector, columns: Int, panel_lines: Size) {
-  wrapped = name_text.wrapped(name, columns)
-  list_lines = panel_lines - fixed_lines - Int(not inspector.filter.is_clear()) - wrapped.size
-  if list_lines < lines_for_a_row(inspector.layout, columns) { return }
-  for line in wrapped { ui.label(line) }
+// Returns the parts from the top. The name's lines give way to the rows, all together.
+fn parts_for(full_name: [Text], filter: Filter, form: Form, lines: Int) -> List<Part> {
+  var parts: List<Part> = [:range, :totals]
+  if not filter.is_clear() { parts.push(:filter) }
+  parts.append([:separator, :list, :marks, :neighbors])
+
+  with_name = full_name.map(line => Part.name(line)) + parts
+  list_lines = lines - with_name.count(part => part is not :list)
+  if list_lines < form.min_lines { parts } else { with_name }
 }
 
-fn summary(region: Region, totals: Totals) {
+fn range_line(region: Region) {
   ui.label("{region.first.hex(16)}-{region.last.hex(16)}  {notation.region_size(region)}")
+}
+
+fn totals_line(totals: Totals) {
   mapped = "{totals.mapped_pages.with_commas()} of {totals.pages.with_noun("page", "pages")} mapped"
   ui.label(
     "{totals.runs.with_noun("run", "runs")}, {totals.holes.with_noun("hole", "holes")}, {mapped}"
@@ -109,6 +106,13 @@ fn filter_line(inspector: Inspector) {
   ui.label("Showing {shown}: {demands.join(", ")}", style: ui.theme().focus)
 }
 
+fn neighbors_line(snapshot: Snapshot, inspector: Inspector) {
+  ui.row(gap: 2, () => {
+    ui.with_size(height: :fixed(1), (width, _) => neighbor(snapshot, inspector, :previous, width))
+    ui.with_size(height: :fixed(1), (width, _) => neighbor(snapshot, inspector, :next, width))
+  })
+}
+
 // The name has what its arrow and a space leave. If that's nothing, the space goes too.
 fn neighbor(snapshot: Snapshot, inspector: Inspector, direction: Direction, width: Size) {
   index = inspector.neighbor(snapshot, direction) else return
@@ -117,45 +121,4 @@ fn neighbor(snapshot: Snapshot, inspector: Inspector, direction: Direction, widt
     :previous => ui.label("← {name_text.fitted(name, width - 2, indent: 2)}".trim())
     :next => ui.label("{name_text.fitted(name, width - 2)} →".trim(), align: :right)
   }
-}
-
-fn has_room_for_table(layout: Layout, columns: Int) -> Bool {
-  layout.heading().size + scrollbar_columns <= columns
-}
-
-// The table needs a line for its heading too.
-fn lines_for_a_row(layout: Layout, columns: Int) -> Int {
-  if has_room_for_table(layout, columns) { 2 } else { stacked_lines }
-}
-
-fn span_list(edit inspector: Inspector, columns: Size, lines: Size) {
-  is_wide = has_room_for_table(inspector.layout, columns)
-
-  // The list scrolls by whole items, so nothing could bring the rest of a row into view.
-  lines_needed = if inspector.rows.is_empty() {
-    1
-  } else {
-    lines_for_a_row(inspector.layout, columns)
-  }
-
-  if lines < lines_needed { return room.say_too_short(lines) }
-  if inspector.rows.is_empty() { return ui.text("No run has these permissions.") }
-
-  if is_wide {
-    ui.label(inspector.layout.heading(), style: Style { bold: true })
-  }
-
-  // The list scrolls just far enough to put the selection at its bottom, so with any spare lines it
-  // would begin partway through a row.
-  height: ui.Length = if is_wide { :fill } else { :fixed(lines - lines % stacked_lines) }
-  count = inspector.rows.size
-  inspector.selected = ui.list("spans", count, inspector.selected, height: height, index => {
-    span = inspector.rows[index]
-    style = row_style(span.backing)
-    if is_wide {
-      ui.label(inspector.layout.row(span), style: style)
-    } else {
-      for line in inspector.layout.stacked(span) { ui.label(line, style: style) }
-    }
-  })
 }
