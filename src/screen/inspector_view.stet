@@ -5,7 +5,8 @@ import snapshot/permissions { Access }
 import snapshot/region { Region }
 import translation/filter { Filter }
 import ./hint
-import ./inspector { Direction, Inspector, Totals, is_true_to }
+import ./inspector { Direction, Inspector, Totals }
+import ./inspector_rules { is_true_to }
 import ./key_help
 import ./mark_text
 import ./name_text

@@ -5,7 +5,8 @@ import snapshot { Snapshot }
 import extra/term_ui as ui
 import ./finder { Finder }
 import ./finder_view
-import ./inspector { Inspector, is_true_to }
+import ./inspector { Inspector }
+import ./inspector_rules { is_true_to }
 import ./inspector_view
 
 // The finder is kept while a region is open, so that the user comes back to the same search.
