@@ -3,11 +3,14 @@
 pub module
 
 import ./fields
-import ./format { Named }
-import ./page_table { Entry, Page, PageTable, covers, entry_for }
+import ./format { are_by_address, is_given_by, named }
+import ./page_table { Entry, Page, PageTable }
 import ./permissions
 import ./problem { Invalid, Problem }
 import ./region { Region }
+import ./table_rules { covers, entry_for, maps_a_page_twice }
+
+part proofs/snapshot
 
 const header = "guest-snapshot 1"
 
@@ -15,24 +18,6 @@ pub data Snapshot {
   regions: List<Region>,  // in order of address, with one that encloses another before it
   guest: PageTable,       // from guest-virtual pages to guest-physical ones
   host: PageTable,        // from guest-physical pages to host-physical ones
-}
-
-pub spec fn named(region: Region) -> Named {
-  Named { name: region.name, first: region.first, last: region.last }
-}
-
-// The snapshot has just the regions and entries that these lines give.
-pub spec fn is_given_by(snapshot: Snapshot, lines: [[u8]]) -> Bool {
-  is_permutation(snapshot.regions.map(region => named(region)), format.regions(lines))
-    and is_permutation(snapshot.guest.entries, format.guest_entries(lines))
-    and is_permutation(snapshot.host.entries, format.host_entries(lines))
-}
-
-pub spec fn are_by_address(regions: [Region]) -> Bool {
-  every at in 1..regions.size {
-    (before, after) = (regions[at - 1], regions[at])
-    before.first < after.first or before.first == after.first and before.last >= after.last
-  }
 }
 
 type EntryLine { line_number: Int, entry: Entry }
@@ -147,7 +132,7 @@ fn parse_entry(text: Str) -> Entry {
 }
 
 fn build_table(lines: [EntryLine]) -> PageTable {
-  claim fails == page_table.maps_a_page_twice(lines.map(line => line.entry))
+  claim fails == maps_a_page_twice(lines.map(line => line.entry))
   claim if succeeds {
     is_permutation(result.entries, lines.map(line => line.entry))
   }
@@ -157,17 +142,4 @@ fn build_table(lines: [EntryLine]) -> PageTable {
       else panic("a page that's mapped twice has an entry")
     fail Invalid { line_number: culprit.line_number, problem: :mapped_twice }
   }
-}
-
-// A lookup finds an entry for a page exactly when a line of that stage maps the page by that entry.
-pub proof fn lookups_follow_the_lines(snapshot: Snapshot, lines: [[u8]], page: Page, entry: Entry) {
-  require is_given_by(snapshot, lines)
-  claim (entry_for(snapshot.guest, page) == entry)
-    == (covers(entry, page) and lines.any(line => format.meaning(line) == :guest(entry)))
-  claim (entry_for(snapshot.host, page) == entry)
-    == (covers(entry, page) and lines.any(line => format.meaning(line) == :host(entry)))
-
-  format.entries_come_from_lines(lines, entry)
-  page_table.finds_what_it_was_given(snapshot.guest, format.guest_entries(lines), page, entry)
-  page_table.finds_what_it_was_given(snapshot.host, format.host_entries(lines), page, entry)
 }

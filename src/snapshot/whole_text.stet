@@ -3,9 +3,9 @@
 // there.
 pub module
 
-import ./snapshot { Parser, Snapshot, is_given_by }
-import ./format
+import ./format { is_given_by }
 import ./problem { Invalid }
+import ./snapshot { Parser, Snapshot }
 
 pub fn parse(text: Str) -> Snapshot fails Invalid {
   claim succeeds == format.is_snapshot(text.lines())

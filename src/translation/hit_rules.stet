@@ -3,9 +3,10 @@
 pub module
 
 import snapshot { Snapshot }
-import snapshot/page_table { PageTable, entry_for }
+import snapshot/page_table { PageTable }
 import snapshot/permissions { Access }
 import snapshot/region { Region }
+import snapshot/table_rules { entry_for }
 import ./effective { Effective }
 import ./lookup { Hit, Space }
 import ./route { Route, Target }

@@ -2,9 +2,11 @@
 // It keeps no index, so that loading pays nothing for it.
 pub module
 
-import snapshot { Snapshot, are_by_address }
-import snapshot/page_table { Entry, PageTable, covers, entry_for, page_of }
+import snapshot { Snapshot }
+import snapshot/format { are_by_address }
+import snapshot/page_table { Entry, PageTable, page_of }
 import snapshot/region { Region }
+import snapshot/table_rules { covers, entry_for }
 import ./hit_rules { are_in_order, byte_for, is_hit, is_placed, is_route_of }
 import ./route { Route, same_byte_in, target_of }
 import ./sweep { Sweep }

@@ -3,9 +3,10 @@
 pub module
 
 import snapshot { Snapshot }
-import snapshot/page_table { PageTable, entry_for }
+import snapshot/page_table { PageTable }
 import snapshot/permissions { Access }
 import snapshot/region { Region }
+import snapshot/table_rules { entry_for }
 import ./marks { MarkedPages }
 import ./span { Span }
 
@@ -100,4 +101,9 @@ pub spec fn could_merge(snapshot: Snapshot, page: Int) -> Bool {
     and every access: Access {
       both_grant(snapshot, page - 1, access) == both_grant(snapshot, page, access)
     }
+}
+
+// A row or one of the guest's entries begins at this page.
+pub spec fn is_boundary(snapshot: Snapshot, page: Int) -> Bool {
+  not could_merge(snapshot, page) or snapshot.guest.entries.any(entry => entry.first == page)
 }

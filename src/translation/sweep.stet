@@ -1,6 +1,6 @@
 // Finds the regions that hold each of some ascending addresses. A region joins the holders once and
 // leaves once, and is a hit for as long as it stays, so the time goes by the regions plus the hits.
-import snapshot { are_by_address }
+import snapshot/format { are_by_address }
 import snapshot/region { Region }
 import ./hit_rules { holds, is_smaller }
 

@@ -5,7 +5,7 @@ import snapshot { Snapshot }
 import snapshot/page_table { Page, page_of }
 import snapshot/region { Region }
 import ./effective { Effective }
-import ./rules { could_merge, describes, has_its_marks, includes, touches }
+import ./rules { could_merge, describes, has_its_marks, includes, is_boundary, touches }
 import ./span { Span }
 
 // Returns the runs and holes of every page that the region touches, in order. The time doesn't
@@ -111,9 +111,4 @@ fn piece_at(snapshot: Snapshot, first: Page, limit: Page) -> Span {
       backing: :host_hole(guest_frame),
     }
   }
-}
-
-// A row or one of the guest's entries begins at this page.
-spec fn is_boundary(snapshot: Snapshot, page: Int) -> Bool {
-  not could_merge(snapshot, page) or snapshot.guest.entries.any(entry => entry.first == page)
 }
