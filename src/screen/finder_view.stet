@@ -18,7 +18,7 @@ const matched_style = Style { color: :yellow, bold: true }
 
 const columns = [
   ui.TableColumn { title: "Region" },
-  ui.TableColumn { title: "Guest virtual", width: :fixed(16) },
+  ui.TableColumn { title: "Guest virtual", width: :fixed(notation.address_digits) },
   ui.TableColumn { title: "Size", width: :fit, align: :right },
 ]
 
@@ -92,7 +92,7 @@ fn match_list(regions: [Region], matches: [Size], typed: Str, edit selected: Siz
         0 => ui.with_size(height: :fixed(1), (width, _) => {
           ui.styled_text(highlighted(region.name, query, width), wraps: false)
         })
-        1 => ui.label(region.first.hex(16))
+        1 => ui.label(notation.address_text(region.first))
         else => ui.label(notation.region_size(region), align: :right)
       }
     },

@@ -2,19 +2,14 @@
 import snapshot { Snapshot }
 import translation/lookup { Hit }
 import translation/route { Route, Target }
-import ./notation
+import ./notation { address_text, hole, lacking, not_backed, not_mapped }
 import ./reading
-
-// Stands for what a hit lacks, which mustn't look like a number or like `---`.
-const lacking = "-"
-
-const digits = 16
 
 internal const detail_lines = 5
 
 internal fn virtual(route: Route) -> Text {
   match route {
-    :mapped(address, _, _) | :not_mapped(address) => address.hex(digits)
+    :mapped(address, _, _) | :not_mapped(address) => address_text(address)
     :physical_only(_, _) => lacking
   }
 }
@@ -23,7 +18,7 @@ internal fn effective_permissions(route: Route) -> Text {
   claim reading.are_permissions_of_hit(result, route)
 
   if route is :physical_only(_, _) { return lacking }
-  effective = route.permissions() else return "hole"
+  effective = route.permissions() else return hole
   notation.permissions_text(effective)
 }
 
@@ -31,9 +26,9 @@ internal fn effective_permissions(route: Route) -> Text {
 internal fn details(snapshot: Snapshot, hit: Hit) -> [(Str, Text); detail_lines] {
   route = hit.route(snapshot)
   (guest_physical, host_physical, guest, host): (Text, Text, Target?, Target?) = match route {
-    :mapped(_, guest, host) => (guest.address.hex(digits), backing(host), guest, host)
-    :not_mapped(_) => ("not mapped", lacking, none, none)
-    :physical_only(address, host) => (address.hex(digits), backing(host), none, host)
+    :mapped(_, guest, host) => (address_text(guest.address), backing(host), guest, host)
+    :not_mapped(_) => (not_mapped, lacking, none, none)
+    :physical_only(address, host) => (address_text(address), backing(host), none, host)
   }
 
   [
@@ -50,6 +45,9 @@ fn offset(snapshot: Snapshot, hit: Hit) -> Text {
   "0x{(address - snapshot.regions[index].first).hex(1)}"
 }
 
-fn backing(host: Target?) -> Text { host?.address.hex(digits) else "not backed" }
+fn backing(host: Target?) -> Text {
+  target = host else return not_backed
+  address_text(target.address)
+}
 
 fn own_permissions(stage: Target?) -> Text { stage?.permissions.letters() else lacking }

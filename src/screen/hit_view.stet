@@ -4,11 +4,12 @@ import extra/term_ui as ui
 import translation/lookup { Hit }
 import ./hit_text
 import ./name_text
+import ./notation
 import ./room
 
 const hit_columns = [
   ui.TableColumn { title: "Region" },
-  ui.TableColumn { title: "Guest virtual", width: :fixed(16) },
+  ui.TableColumn { title: "Guest virtual", width: :fixed(notation.address_digits) },
   ui.TableColumn { title: "Perm", width: :fixed(4) },
 ]
 

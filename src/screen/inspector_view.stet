@@ -10,7 +10,7 @@ import ./inspector_rules { is_true_to }
 import ./key_help
 import ./mark_text
 import ./name_text
-import ./notation
+import ./notation { address_text }
 import ./span_list { Form }
 
 // The panel's border takes this many columns, and as many lines.
@@ -86,7 +86,9 @@ fn parts_for(full_name: [Text], filter: Filter, form: Form, lines: Int) -> List<
 }
 
 fn range_line(region: Region) {
-  ui.label("{region.first.hex(16)}-{region.last.hex(16)}  {notation.region_size(region)}")
+  ui.label(
+    "{address_text(region.first)}-{address_text(region.last)}  {notation.region_size(region)}"
+  )
 }
 
 fn totals_line(totals: Totals) {

@@ -1,6 +1,7 @@
 // Writes what the line under a region's rows says of the `!` mark.
-import snapshot/page_table { page_bytes }
+import snapshot/page_table { first_address }
 import translation/marks { MarkedPages }
+import ./notation
 
 const explanation = "! guest allows, host refuses (1+ pages)"
 
@@ -8,7 +9,7 @@ const explanation = "! guest allows, host refuses (1+ pages)"
 // terminal of 44 columns leaves.
 internal fn words(partly_marked: MarkedPages?, room: Int) -> Text {
   marked = partly_marked else return explanation
-  address = (u64(marked.first) * page_bytes).hex(16)
+  address = notation.address_text(first_address(marked.first))
   full = "! on {marked.count.with_noun("page")}, first at {address}"
   if full.size <= room { return full }
   short = "! on {marked.count.with_commas()}, first {address}"

@@ -1,9 +1,22 @@
-// How sizes and effective permissions are written.
+// How addresses, sizes, holes and effective permissions are written, for runs and hits alike.
 import snapshot/page_table { Page, page_bytes }
 import snapshot/permissions { Access }
 import snapshot/region { Region }
 import translation/effective { Effective }
 import ./reading { are_permissions, is_size }
+
+// A whole address has all of these digits, with its leading zeros.
+internal const address_digits = 16
+
+// In place of a hole's permissions, and of its address at the stage that lacks it.
+internal const hole = "hole"
+internal const not_mapped = "not mapped"
+internal const not_backed = "not backed"
+
+// Stands for anything else that's lacking, which mustn't look like a number or like `---`.
+internal const lacking = "-"
+
+internal fn address_text(address: u64) -> Text { address.hex(address_digits) }
 
 // Uses the largest unit that divides the size, so that it's never rounded.
 fn size_text(bytes: i128) -> Text {

@@ -1,8 +1,8 @@
 // Writes runs and holes as the rows of a table. Half of an address would mislead, so a terminal
 // that's too narrow for the table gets each span on several lines.
-import snapshot/page_table { Page, page_bytes }
+import snapshot/page_table { Page, first_address, page_bytes }
 import translation/span { Span }
-import ./notation
+import ./notation { address_digits, hole, lacking, not_backed, not_mapped }
 import ./reading
 
 part proofs/span_table
@@ -13,7 +13,6 @@ const guest_title = "Guest physical"
 const host_title = "Host physical"
 const size_title = "Size"
 const permissions_title = "Perm"
-const virtual_digits = 16
 const min_physical_digits = 8
 internal const stacked_lines = 3
 
@@ -78,11 +77,11 @@ fn Layout.cells(self, span: Span) -> Cells {
       range_text(host_frame, span, @host_digits),
       notation.permissions_text(effective),
     )
-    :host_hole(guest_frame) => (range_text(guest_frame, span, @guest_digits), "not backed", "hole")
-    :guest_hole => ("not mapped", "-", "hole")
+    :host_hole(guest_frame) => (range_text(guest_frame, span, @guest_digits), not_backed, hole)
+    :guest_hole => (not_mapped, lacking, hole)
   }
 
-  virtual = first_address(span.first).hex(virtual_digits)
+  virtual = notation.address_text(first_address(span.first))
   Cells { virtual, size: notation.pages_size(span.pages()), guest, host, permissions }
 }
 
@@ -95,13 +94,13 @@ fn Layout.join(self, virtual: Str, size: Str, guest: Str, host: Str, permissions
       + permissions.word_list()
 
   padded = [
-    virtual.pad_end(virtual_digits),
+    virtual.pad_end(address_digits),
     size.pad_start(@size_width),
     guest.pad_end(2 * @guest_digits + 1),
     host.pad_end(2 * @host_digits + 1),
     permissions.pad_end(permissions_title.size),
   ]
-  proof padding_keeps_words(virtual, virtual_digits)
+  proof padding_keeps_words(virtual, address_digits)
   proof padding_keeps_words(size, @size_width)
   proof padding_keeps_words(guest, 2 * @guest_digits + 1)
   proof padding_keeps_words(host, 2 * @host_digits + 1)
@@ -109,8 +108,6 @@ fn Layout.join(self, virtual: Str, size: Str, guest: Str, host: Str, permissions
   proof joining_keeps_words(padded)
   padded.join(gap)
 }
-
-fn first_address(page: Page) -> u64 { u64(i128(page) * page_bytes) }
 
 // The last byte of the span's pages, if they're placed at `frame`.
 fn last_address(frame: Page, span: Span) -> u64 { u64(i128(frame + span.pages()) * page_bytes - 1) }

@@ -2,7 +2,7 @@
 pub module
 
 import snapshot { Snapshot }
-import snapshot/page_table { Page, PageTable, page_bytes, page_of }
+import snapshot/page_table { Page, PageTable, first_address, page_bytes, page_of }
 import snapshot/permissions { Permissions }
 import ./effective { Effective }
 import ./hit_rules { is_target }
@@ -44,5 +44,5 @@ internal fn target_of(table: PageTable, address: u64) -> Target? {
 
 // The byte that's as far into `page` as `address` is into its own.
 internal fn same_byte_in(page: Page, address: u64) -> u64 {
-  u64(page) * page_bytes + address % page_bytes
+  first_address(page) + address % page_bytes
 }
