@@ -18,7 +18,7 @@ internal fn effective_permissions(route: Route) -> Text {
   claim reading.are_permissions_of_hit(result, route)
 
   if route is :physical_only(_, _) { return lacking }
-  effective = route.permissions() else return hole
+  effective = route.effective() else return hole
   notation.permissions_text(effective)
 }
 

@@ -70,7 +70,7 @@ internal fn Inspector.at(snapshot: Snapshot, region_index: Size, address: u64) -
   // What the search showed of the hit is what the selected row says.
   claim if holds(snapshot.regions[region_index], address) {
     route = Hit.in_region(address, region_index).route(snapshot)
-    result.rows.get(result.selected) is some(row) and agrees(row, route, route.permissions())
+    result.rows.get(result.selected) is some(row) and agrees(row, route, route.effective())
   }
 
   var inspector = Inspector(snapshot, region_index)

@@ -1,4 +1,5 @@
-// What may be done with some pages through both stages, and what only the host stops.
+// What may be done with some pages through both stages, and what only the host stops. A value of
+// this type is named `effective`, since `permissions` means one stage's own.
 pub module
 
 import snapshot/permissions { Permissions }

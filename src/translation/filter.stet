@@ -43,12 +43,12 @@ pub fn Filter.cycled(self, access: Access) -> Filter {
 
 pub fn Filter.keeps(self, span: Span) -> Bool {
   // A run is kept exactly when it meets every demand.
-  claim if span.backing is :run(_, _, permissions) {
+  claim if span.backing is :run(_, _, effective) {
     result == every access: Access {
       match @demand(access) {
         :either => true
-        :allowed => permissions.allowed.allows(access)
-        :denied => not permissions.allowed.allows(access)
+        :allowed => effective.allowed.allows(access)
+        :denied => not effective.allowed.allows(access)
       }
     }
   }
@@ -56,10 +56,10 @@ pub fn Filter.keeps(self, span: Span) -> Bool {
   // A hole has no permissions, so it can't pass for a read-only run. Only a clear filter keeps it.
   claim if span.backing is not :run(_, _, _) { result == @is_clear() }
 
-  :run(_, _, permissions) = span.backing else return @is_clear()
-  meets(@reading, permissions.allowed.is_readable)
-    and meets(@writing, permissions.allowed.is_writable)
-    and meets(@executing, permissions.allowed.is_executable)
+  :run(_, _, effective) = span.backing else return @is_clear()
+  meets(@reading, effective.allowed.is_readable)
+    and meets(@writing, effective.allowed.is_writable)
+    and meets(@executing, effective.allowed.is_executable)
 }
 
 table meets(demand: Demand, is_allowed: Bool) -> Bool {

@@ -46,13 +46,13 @@ pub spec fn agrees(row: Span, route: Route, effective: Effective?) -> Bool {
   (:mapped(virtual, _, _) | :not_mapped(virtual)) = route else return false
   offset = virtual - row.first * 4096
   includes(row, virtual / 4096) and match (row.backing, route) {
-    (:run(guest_frame, host_frame, permissions), :mapped(_, guest, some(host))) => guest.address
+    (:run(guest_frame, host_frame, of_row), :mapped(_, guest, some(host))) => guest.address
         == guest_frame * 4096 + offset
       and host.address == host_frame * 4096 + offset
       and effective is some(own)
-      and own.allowed == permissions.allowed
+      and own.allowed == of_row.allowed
       and every access: Access {
-        if own.marked.allows(access) { permissions.marked.allows(access) }
+        if own.marked.allows(access) { of_row.marked.allows(access) }
       }
     (:host_hole(guest_frame), :mapped(_, guest, none)) =>
       guest.address == guest_frame * 4096 + offset and effective is none

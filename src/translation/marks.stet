@@ -17,8 +17,8 @@ pub data MarkedPages { count: Page, first: Page }
 pub fn partly_marked(snapshot: Snapshot, span: Span) -> MarkedPages? {
   claim if is_row(span, snapshot) { tells_marks(result, span, snapshot) }
 
-  :run(_, _, permissions) = span.backing else return none
-  if permissions.marked.is_empty() { return none }
+  :run(_, _, effective) = span.backing else return none
+  if effective.marked.is_empty() { return none }
 
   entries = snapshot.guest.entries
   var at = entries.partition_point(entry => entry.end <= span.first), page = span.first
@@ -40,7 +40,7 @@ pub fn partly_marked(snapshot: Snapshot, span: Span) -> MarkedPages? {
     proof if is_row(span, snapshot) { entry_is_marked_alike(snapshot, span, at, page, end) }
 
     // Both stages allow the same throughout a run, so the host refuses whatever the guest adds.
-    if entries[at].permissions != permissions.allowed {
+    if entries[at].permissions != effective.allowed {
       if count == 0 { first = page }
       count += end - page
     }

@@ -26,7 +26,7 @@ pub fn from_physical(snapshot: Snapshot, physical: u64) -> Route {
 }
 
 // What both stages allow and what only the host refuses, if both map the byte.
-pub fn Route.permissions(self) -> Effective? {
+pub fn Route.effective(self) -> Effective? {
   :mapped(_, guest, some(host)) = self else return none
   Effective(guest.permissions, host.permissions)
 }

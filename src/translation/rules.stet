@@ -41,9 +41,9 @@ pub spec fn only_host_refuses(snapshot: Snapshot, page: Int, access: Access) -> 
 
 // A run is marked for an access exactly when only the host refuses it on one of the run's pages.
 pub spec fn has_its_marks(span: Span, snapshot: Snapshot) -> Bool {
-  :run(_, _, permissions) = span.backing else return true
+  :run(_, _, effective) = span.backing else return true
   every access: Access {
-    permissions.marked.allows(access)
+    effective.marked.allows(access)
       == any page in span.first..span.end { only_host_refuses(snapshot, page, access) }
   }
 }
@@ -62,11 +62,11 @@ pub spec fn count_marked(snapshot: Snapshot, first: Int, end: Int) -> Int {
 pub spec fn describes(span: Span, snapshot: Snapshot, page: Int) -> Bool {
   offset = page - span.first
   match span.backing {
-    :run(guest_frame, host_frame, permissions) => frame_for(snapshot.guest, page)
+    :run(guest_frame, host_frame, effective) => frame_for(snapshot.guest, page)
         == guest_frame + offset
       and host_frame_for(snapshot, page) == host_frame + offset
       and every access: Access {
-        permissions.allowed.allows(access) == both_grant(snapshot, page, access)
+        effective.allowed.allows(access) == both_grant(snapshot, page, access)
       }
     :host_hole(guest_frame) => frame_for(snapshot.guest, page) == guest_frame + offset
       and host_frame_for(snapshot, page) is none

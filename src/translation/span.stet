@@ -6,7 +6,7 @@ import ./effective { Effective }
 
 // The frames are those of a span's first page, and each later page has the next ones.
 pub type Backing =
-  | run(guest_frame: Page, host_frame: Page, permissions: Effective)
+  | run(guest_frame: Page, host_frame: Page, effective: Effective)
   | host_hole(guest_frame: Page)  // The guest maps these pages, but the host doesn't back them.
   | guest_hole
 
@@ -31,7 +31,7 @@ internal fn Span.is_continued_by(self, next: Backing) -> Bool {
 // Takes in a span that continues this one, along with its marks.
 internal fn Span.extend(edit self, next: Span) {
   @end = next.end
-  if next.backing is :run(_, _, added) and edit @backing is :run(_, _, permissions) {
-    permissions.marked = permissions.marked.union(added.marked)
+  if next.backing is :run(_, _, added) and edit @backing is :run(_, _, effective) {
+    effective.marked = effective.marked.union(added.marked)
   }
 }

@@ -33,6 +33,6 @@ proof fn route_agrees(snapshot: Snapshot, region_index: Size, address: u64, row:
   require has_its_marks(row, snapshot)
   claim {
     route = Hit.in_region(address, region_index).route(snapshot)
-    agrees(row, route, route.permissions())
+    agrees(row, route, route.effective())
   }
 }
